@@ -1,0 +1,150 @@
+// Reads a Wavefront OBJ file, a line at a time.
+import ./grid { Coordinate }
+import ./model { Corner, Face, Model }
+
+pub table Problem   | message: Str {
+  bad_position      | "a position needs three numbers, each between -4e9 and 4e9"
+  bad_spot          | "a spot needs one or two numbers, each between -4e9 and 4e9"
+  bad_corner        | "a corner has to name a position and a spot, as in 12/7"
+  no_such_position  | "a corner names a position that no earlier line gives"
+  no_such_spot      | "a corner names a spot that no earlier line gives"
+  too_few_corners   | "a face needs at least three corners"
+  bad_photograph    | "the photograph's name isn't UTF-8"
+  unknown_statement | "this isn't a statement of a polygon model in OBJ format"
+  unfinished_line   | "the file ends in the middle of a continued line"
+  too_many          | "the model has over 2^32 positions, spots or faces"
+  no_faces          | "the model has no faces"
+}
+
+pub data Invalid { line: Int, problem: Problem }
+
+// These say nothing about the shape of a face or its place on a photograph.
+const ignored: List<Text> = [
+  "vn", "vp", "g", "o", "s", "mg", "l", "p", "mtllib", "maplib", "usemap",
+]
+
+pub type Reader {
+  model: Model = Model {},
+  photograph_ids: Map<Text, u32> = Map(),
+  photograph: u32? = none,
+  lines_read: Int = 0,
+  statement_line: Int = 1,
+  continued: List<u8> = [],  // These are the earlier lines of a statement that isn't finished.
+}
+
+pub fn Reader.new() -> Reader { Reader {} }
+
+pub fn Reader.add_line(edit self, line: [u8]) {
+  @lines_read += 1
+  if @continued.is_empty() { @statement_line = @lines_read }
+  text = without_comment(line.trim())
+  if text.strip_suffix("\\") is some(start) {
+    @continued.extend(start)
+    @continued.push(' ')
+    return
+  }
+
+  if @continued.is_empty() { return @add_statement(text) }
+  @continued.extend(text)
+  statement = replace(edit @continued, [])
+  @add_statement(statement.trim())
+}
+
+pub fn Reader.finish(take self) -> Model {
+  if not @continued.is_empty() { fail @invalid(:unfinished_line) }
+  if @model.faces.is_empty() { fail @invalid(:no_faces) }
+  take @model
+}
+
+// Exporters write names such as "Material #25", so a `usemtl` line has no comment.
+fn without_comment(line: [u8]) -> [u8] {
+  if line.starts_with("usemtl") { line } else { line.cut('#').0.trim_end() }
+}
+
+fn Reader.invalid(self, problem: Problem) -> Invalid { Invalid { line: @statement_line, problem } }
+
+fn Reader.add_statement(edit self, statement: [u8]) {
+  keyword = statement.words().first() else return
+  rest = statement[keyword.size..]
+  if keyword == "v".bytes {
+    @model.positions.push(
+      read_coordinates(rest, required: 3, kept: 3) else fail @invalid(:bad_position)
+    )
+  } else if keyword == "vt".bytes {
+    [u, v, _] = read_coordinates(rest, required: 1, kept: 2) else fail @invalid(:bad_spot)
+    @model.spots.push([u, v])
+  } else if keyword == "f".bytes {
+    @add_face(rest)
+  } else if keyword == "usemtl".bytes {
+    @photograph = @photograph_id(rest.trim().utf8() else fail @invalid(:bad_photograph))
+  } else if not ignored.any(word => word.bytes == keyword) {
+    fail @invalid(:unknown_statement)
+  }
+}
+
+// Any numbers after the first `kept`, such as a position's color, are checked and dropped.
+fn read_coordinates(text: [u8], required: Int, kept: Int) -> [Coordinate; 3]? {
+  require kept <= 3
+
+  var coordinates: [Coordinate; 3] = [0; 3], count = 0
+  for word in text.words() {
+    if count < kept {
+      coordinates[count] = try grid.read_coordinate(word)
+    } else if word.to_float() is none {
+      return none
+    }
+
+    count += 1
+  }
+
+  if count >= required { coordinates } else { none }
+}
+
+fn Reader.photograph_id(edit self, name: Str) -> u32 {
+  if @photograph_ids.get(name) is some(known) { return known }
+  id = @id(@model.photographs.size)
+  @photograph_ids[name] = id
+  @model.photographs.push(name)
+  id
+}
+
+fn Reader.id(self, index: Size) -> u32 { u32.of(index) else fail @invalid(:too_many) }
+
+fn Reader.add_face(edit self, text: [u8]) {
+  _ = @id(@model.faces.size)
+  start = @model.corners.size
+  for word in text.words() { @model.corners.push(@read_corner(word)) }
+  end = @model.corners.size
+  if end < start + 3 { fail @invalid(:too_few_corners) }
+  photograph = @photograph else @photograph_id("")
+  @model.faces.push(Face { start, end, photograph, line: @statement_line })
+}
+
+// Reads position/spot or position/spot/normal.
+fn Reader.read_corner(self, word: [u8]) -> Corner {
+  (position_digits, some(rest)) = word.cut('/') else fail @invalid(:bad_corner)
+  (spot_digits, normal) = rest.cut('/')
+  if normal is some(digits) and not digits.is_empty() and digits.to_int() is none {
+    fail @invalid(:bad_corner)
+  }
+
+  position = position_digits.to_int() else fail @invalid(:bad_corner)
+  spot = spot_digits.to_int() else fail @invalid(:bad_corner)
+  Corner {
+    position: @id(resolve(position, @model.positions.size) else fail @invalid(:no_such_position)),
+    spot: @id(resolve(spot, @model.spots.size) else fail @invalid(:no_such_spot)),
+  }
+}
+
+// OBJ counts from 1, or backward from -1 for the latest.
+fn resolve(number: Int, count: Size) -> Size? {
+  claim if result is some(index) { index < count }
+
+  if 1 <= number <= count {
+    number - 1
+  } else if -count <= number <= -1 {
+    count + number
+  } else {
+    none
+  }
+}
