@@ -1,0 +1,63 @@
+// Exact tests on points. The only floats here rank choices that are all valid.
+import ./grid { Coordinate, Point }
+
+pub data Flat { x: Coordinate, y: Coordinate }
+
+// Returns twice the area of the triangle, which is positive if the path a, b, c turns left.
+pub fn turn(a: Flat, b: Flat, c: Flat) -> i128 {
+  claim never panics
+
+  i128(b.x - a.x) * (c.y - a.y) - i128(b.y - a.y) * (c.x - a.x)
+}
+
+// True if the path a, b, c stands still or doubles straight back at b.
+pub fn is_spike(a: Flat, b: Flat, c: Flat) -> Bool {
+  turn(a, b, c) == 0 and i128(a.x - b.x) * (c.x - b.x) + i128(a.y - b.y) * (c.y - b.y) >= 0
+}
+
+// Is largest for a triangle with equal sides, 0 for one with no area, and negative for a right
+// turn.
+pub fn roundness(a: Flat, b: Flat, c: Flat) -> F64 {
+  area = turn(a, b, c)
+  if area == 0 { return 0.0 }
+  F64(area) / (squared_distance(a, b) + squared_distance(b, c) + squared_distance(c, a))
+}
+
+fn squared_distance(a: Flat, b: Flat) -> F64 { F64(a.x - b.x).powi(2) + F64(a.y - b.y).powi(2) }
+
+type Axis = Int where 0 <= it < 3
+
+fn seen_along(axis: Axis, point: Point) -> Flat {
+  Flat { x: point[(axis + 1) % 3], y: point[(axis + 2) % 3] }
+}
+
+fn turn_along(axis: Axis, a: Point, b: Point, c: Point) -> i128 {
+  turn(seen_along(axis, a), seen_along(axis, b), seen_along(axis, c))
+}
+
+// Returns a polygon as it looks along the axis that shows the most of it, from the side where it
+// runs counterclockwise.
+pub fn flatten(polygon: [Point]) -> List<Flat> {
+  claim result.size == polygon.size
+
+  // The halves of a bow tie can cancel out along every axis, so `unsigned` breaks a tie.
+  var signed = [0.0; 3], unsigned = [0.0; 3], best: Axis = 0
+  for axis in 0..3 {
+    for at in 2..polygon.size {
+      area = F64(turn_along(axis, polygon[0], polygon[at - 1], polygon[at]))
+      signed[axis] += area
+      unsigned[axis] += area.abs()
+    }
+
+    shown = signed[axis].abs()
+    if shown > signed[best].abs()
+        or (shown == signed[best].abs() and unsigned[axis] > unsigned[best]) {
+      best = axis
+    }
+  }
+
+  polygon.map(point => {
+    flat = seen_along(best, point)
+    if signed[best] < 0.0 { Flat { x: flat.y, y: flat.x } } else { flat }
+  })
+}

@@ -1,0 +1,151 @@
+// Splits a polygon into triangles, by cutting off ears.
+import ./geometry { Flat, is_spike, roundness, turn }
+import ./grid { Point }
+
+// The triangles name the polygon's corners by index, and keep its direction of travel.
+//
+// Their edges always add up to the polygon's outline. So unless one of them faces backward, which
+// is what `is_folded` says, they cover the polygon exactly.
+pub data Split { triangles: List<[Size; 3]>, is_folded: Bool }
+
+// Triangles with no area are returned too. Rounding may give one some area, and then it fills what
+// would be a crack beside the next face.
+pub fn split(polygon: [Point]) -> Split {
+  require polygon.size >= 3
+
+  if polygon.size == 3 { return Split { triangles: [[0, 1, 2]], is_folded: false } }
+  points = geometry.flatten(polygon)
+  triangles = if points.size == 4 { split_quad(points) } else { cut_ears(points) }
+  is_folded = triangles.any(([a, b, c]) => turn(points[a], points[b], points[c]) < 0)
+  Split { triangles, is_folded }
+}
+
+// Chooses the diagonal whose worse triangle is rounder, since slivers are the first to collapse.
+// For a concave quad, that's the diagonal inside it.
+fn split_quad(points: [Flat]) -> List<[Size; 3]> {
+  [a, b, c, d] = points else panic("a quad has four corners")
+  if min(roundness(a, b, c), roundness(a, c, d)) >= min(roundness(a, b, d), roundness(b, c, d)) {
+    [[0, 1, 2], [0, 2, 3]]
+  } else {
+    [[0, 1, 3], [1, 2, 3]]
+  }
+}
+
+// The part of a polygon that's left, as a doubly linked list of its corners.
+type Ring {
+  points: [Flat],
+  before: List<Size>,
+  after: List<Size>,
+  is_cut: List<Bool>,
+  by_x: List<Size>,  // This has every corner, from left to right.
+  triangles: List<[Size; 3]> = [],
+}
+
+fn Ring.new(points: [Flat]) -> Ring {
+  count = points.size
+  var by_x: List<Size> = List.filled_by(count, corner => corner)
+  by_x.sort_by_int(corner => points[corner].x)
+  Ring {
+    points,
+    before: List.filled_by(count, corner => (corner + count - 1) % count),
+    after: List.filled_by(count, corner => (corner + 1) % count),
+    is_cut: List.filled(count, false),
+    by_x,
+  }
+}
+
+fn cut_ears(points: [Flat]) -> List<[Size; 3]> {
+  var ring = Ring(points)
+  ring.cut_spikes(ring.corners_left())
+  while not ring.is_done() {
+    cut_before = ring.triangles.size
+    var candidates = ring.corners_left()
+    while not candidates.is_empty() { candidates = ring.cut_round(candidates) }
+
+    // An outline that crosses itself can run out of ears. The rest of it becomes a fan.
+    if ring.triangles.size == cut_before {
+      for corner in ring.corners_left() {
+        if not ring.is_done() { ring.cut(corner) }
+      }
+    }
+  }
+
+  take ring.triangles
+}
+
+fn Ring.is_done(self) -> Bool { @triangles.size == @points.size - 2 }
+
+fn Ring.corners_left(self) -> List<Size> {
+  var corners = List<Size>()
+  for corner, is_cut in @is_cut {
+    if not is_cut { corners.push(corner) }
+  }
+
+  corners
+}
+
+// Cuts the ears among `candidates`, and returns the corners whose neighbors changed. Those wait for
+// the next round, or each ear would lead to the one beside it and make a fan of slivers.
+fn Ring.cut_round(edit self, candidates: [Size]) -> List<Size> {
+  var changed = Set<Size>()
+  for corner in candidates {
+    if @is_done() { return [] }
+    if @is_cut[corner] or changed.has(corner) or not @is_ear(corner) { continue }
+    neighbors: List<Size> = [@before[corner], @after[corner]]
+    @cut(corner)
+    changed.extend(neighbors)
+    @cut_spikes(neighbors)
+  }
+
+  changed.keys()
+}
+
+// A spike has no inside, so the corners along it could pass for ears. It has to go at once.
+fn Ring.cut_spikes(edit self, take suspects: List<Size>) {
+  while not @is_done() and suspects.pop() is some(corner) {
+    (before, after) = (@before[corner], @after[corner])
+    if not @is_cut[corner] and is_spike(@points[before], @points[corner], @points[after]) {
+      @cut(corner)
+      suspects.extend([before, after])
+    }
+  }
+}
+
+fn Ring.cut(edit self, corner: Size) {
+  (before, after) = (@before[corner], @after[corner])
+  @triangles.push([before, corner, after])
+  @after[before] = after
+  @before[after] = before
+  @is_cut[corner] = true
+}
+
+fn Ring.is_ear(self, corner: Size) -> Bool {
+  (a, b, c) = (@points[@before[corner]], @points[corner], @points[@after[corner]])
+  if turn(a, b, c) <= 0 { return false }
+
+  (left, right) = (min(a.x, min(b.x, c.x)), max(a.x, max(b.x, c.x)))
+  (bottom, top) = (min(a.y, min(b.y, c.y)), max(a.y, max(b.y, c.y)))
+  start = @by_x.partition_point(other => @points[other].x < left)
+  for other in @by_x[start..] {
+    point = @points[other]
+    if point.x > right { break }
+    if bottom <= point.y <= top and not @is_cut[other] and @intrudes(other, a, b, c) {
+      return false
+    }
+  }
+
+  true
+}
+
+// True if the outline at `corner` reaches into the ear a, b, c, or touches the cut from c to a.
+// Touching the other two sides from outside is harmless, and the bridge to a hole does that.
+fn Ring.intrudes(self, corner: Size, a: Flat, b: Flat, c: Flat) -> Bool {
+  point = @points[corner]
+  sides = [(a, b), (b, c), (c, a)]
+  if sides.any(((from, to)) => turn(from, to, point) < 0) { return false }
+  if turn(a, b, point) > 0 and turn(b, c, point) > 0 { return true }
+
+  [@before[corner], @after[corner]].any(neighbor => {
+    sides.all(((from, to)) => turn(from, to, point) > 0 or turn(from, to, @points[neighbor]) > 0)
+  })
+}
