@@ -35,6 +35,17 @@ fn turn_along(axis: Axis, a: Point, b: Point, c: Point) -> i128 {
   turn(seen_along(axis, a), seen_along(axis, b), seen_along(axis, c))
 }
 
+// False if the three points are on one line, as they are when two are the same.
+pub fn has_area(a: Point, b: Point, c: Point) -> Bool {
+  claim result
+    == ((b[0] - a[0]) * (c[1] - a[1]) != (b[1] - a[1]) * (c[0] - a[0])
+      or (b[1] - a[1]) * (c[2] - a[2]) != (b[2] - a[2]) * (c[1] - a[1])
+      or (b[2] - a[2]) * (c[0] - a[0]) != (b[0] - a[0]) * (c[2] - a[2]))
+  claim if result { a != b and b != c and c != a }
+
+  turn_along(0, a, b, c) != 0 or turn_along(1, a, b, c) != 0 or turn_along(2, a, b, c) != 0
+}
+
 // Returns a polygon as it looks along the axis that shows the most of it, from the side where it
 // runs counterclockwise.
 pub fn flatten(polygon: [Point]) -> List<Flat> {

@@ -12,7 +12,7 @@ pub type Spot = [Coordinate; 2]
 
 // The distance between grid lines. It has one place less than a coordinate, so each halfway point
 // is a whole coordinate, and digits that `read_coordinate` drops can't change how a number rounds.
-type Length = Decimal(8)
+pub type Length = Decimal(8)
 pub type Step = Length where 0 < it <= 1_000_000, "must be above 0 and at most 1000000"
 
 // Reads a number such as -1.25 or 3e-4, rounded down to a billionth. Returns none if it isn't a

@@ -1,0 +1,66 @@
+// Turns a model into triangles on the grid, and records what didn't survive.
+import ./geometry
+import ./grid { Point, Spot, Step }
+import ./model { Corner, Model }
+import ./triangulate
+
+pub data Triangle { face: u32, photograph: u32, corners: [Corner; 3] }
+
+// A face that lost some or all of its triangles, or that has one facing backward.
+pub data Flaw { face: u32, line: Int, triangles: Size, surviving: Size, is_folded: Bool }
+
+// Each position and spot is rounded here, once, and every piece takes its numbers from these lists.
+pub data Surface {
+  positions: List<Point>,
+  spots: List<Spot>,
+  photographs: List<Text>,
+  face_count: Size,
+  triangles: List<Triangle>,
+  flaws: List<Flaw>,
+}
+
+pub fn Surface.of(model: Model, step: Step, spot_step: Step) -> Surface {
+  claim result.positions == model.positions.map(point => grid.snap_point(point, step))
+  claim result.spots == model.spots.map(spot => grid.snap_spot(spot, spot_step))
+
+  positions = model.positions.map(point => grid.snap_point(point, step))
+  spots = model.spots.map(spot => grid.snap_spot(spot, spot_step))
+  var triangles = List<Triangle>(), flaws = List<Flaw>()
+  for face in 0..model.faces.size {
+    if add_face(edit triangles, model, u32(face), positions) is some(flaw) { flaws.push(flaw) }
+  }
+
+  Surface {
+    positions,
+    spots,
+    photographs: model.photographs,
+    face_count: model.faces.size,
+    triangles,
+    flaws,
+  }
+}
+
+// The face is split by its shape as it was scanned, since rounding can make an outline cross
+// itself.
+fn add_face(edit triangles: List<Triangle>, model: Model, face: u32, rounded: [Point]) -> Flaw? {
+  polygon = model.faces[face]
+  outline = model.corners_of(polygon)
+  split = triangulate.split(outline.map(corner => model.positions[corner.position]))
+  var surviving: Size = 0
+  for [first, second, third] in split.triangles {
+    (a, b, c) = (outline[first], outline[second], outline[third])
+    if geometry.has_area(rounded[a.position], rounded[b.position], rounded[c.position]) {
+      triangles.push(Triangle { face, photograph: polygon.photograph, corners: [a, b, c] })
+      surviving += 1
+    }
+  }
+
+  if surviving == outline.size - 2 and not split.is_folded { return none }
+  Flaw {
+    face,
+    line: polygon.line,
+    triangles: outline.size - 2,
+    surviving,
+    is_folded: split.is_folded,
+  }
+}
