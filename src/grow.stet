@@ -1,0 +1,71 @@
+// Shares a surface's triangles out among compact pieces.
+//
+// A piece grows outward from a seed by distance, and not along edges. Scans are full of holes,
+// loose flakes and seams, and each of those would otherwise end a piece early.
+import arrays
+import ./nearest { Item, Place, Tree }
+import ./piece { Builder, Piece, VertexLimit }
+import ./surface { Surface, Triangle }
+
+pub fn pieces(surface: Surface, limit: VertexLimit) -> List<Piece> {
+  claim every piece in result { piece.vertices.size <= limit }
+
+  var grown = List<Piece>()
+  for items in take items_by_photograph(surface) {
+    var unplaced = Tree(items)
+    while unplaced.first() is some(seed) { grown.push(grow(surface, limit, seed, edit unplaced)) }
+  }
+
+  grown
+}
+
+fn items_by_photograph(surface: Surface) -> List<List<Item>> {
+  var groups = List.filled(surface.photographs.size, List<Item>())
+  for id, triangle in surface.triangles {
+    groups[triangle.photograph].push(Item { id, place: center(surface, triangle) })
+  }
+
+  groups
+}
+
+fn corner_places(surface: Surface, triangle: Triangle) -> [Place; 3] {
+  arrays.map(triangle.corners, corner => {
+    arrays.map(surface.positions[corner.position], coordinate => Int(coordinate))
+  })
+}
+
+// Centers and widths are in thirds of a grid step, which makes a center exact.
+fn center(surface: Surface, triangle: Triangle) -> Place {
+  [a, b, c] = corner_places(surface, triangle)
+  [a[0] + b[0] + c[0], a[1] + b[1] + c[1], a[2] + b[2] + c[2]]
+}
+
+fn width(surface: Surface, triangle: Triangle) -> Int {
+  [a, b, c] = corner_places(surface, triangle)
+  3 * max(nearest.distance(a, b), max(nearest.distance(b, c), nearest.distance(c, a)))
+}
+
+fn grow(surface: Surface, limit: VertexLimit, seed: Item, edit unplaced: Tree) -> Piece {
+  claim result.limit == limit
+
+  first = surface.triangles[seed.id]
+  var builder = Builder(limit, first.photograph), radius = width(surface, first)
+  unplaced.take_nearest(seed.place, (id, distance) => {
+    triangle = surface.triangles[id]
+    if is_too_far(builder.piece, radius, distance) and not builder.touches(triangle) {
+      return false
+    }
+
+    radius = max(radius, distance)
+    builder.add(triangle)
+  })
+
+  builder.finish()
+}
+
+// A piece may cross a gap, but only as far as twice the radius that it would have if the wall went
+// on until it was full. That gathers flakes and scraps, and leaves a distant wall alone.
+fn is_too_far(piece: Piece, radius: Int, distance: Int) -> Bool {
+  not piece.vertices.is_empty()
+    and F64(distance) > 2.0 * F64(radius) * (F64(piece.limit) / F64(piece.vertices.size)).sqrt()
+}
