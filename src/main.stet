@@ -12,6 +12,7 @@ import ./grow
 import ./model { Model }
 import ./obj
 import ./piece { Piece, VertexLimit }
+import ./report { Report }
 import ./surface { Surface }
 
 // Converts a polygon model in OBJ format into small indexed triangle pieces for a viewer.
@@ -101,9 +102,12 @@ fn run(options: Options) {
     spot_grid: options.spot_grid,
   }
 
+  findings = Report.of(surface)
   save(options.out, surface, pieces, [
     ("manifest.json", json.encode(Manifest.of(surface, pieces, settings))),
+    ("report.json", json.encode(findings)),
   ])
+  Console.print(findings.summary(pieces.size))
 }
 
 fn main() -> u8 {

@@ -22,6 +22,15 @@ const two_squares = """
   f 2/5 5/6 6/7 3/8
   """
 
+// On a grid of 0.1, face 3 collapses and face 4 loses half. Face 5 is a bow tie.
+const flawed_faces = """
+
+  v 2.01 0 0
+  f 5/6 7/6 6/7
+  f 2/5 5/6 7/6 6/7
+  f 1/1 3/3 2/2 4/4
+  """
+
 fn with_tool(scene: fn()) {
   scenarios.run(main, autostart: false, files: [("wall.obj", two_squares)], scene)
 }
@@ -51,6 +60,32 @@ test "the manifest lists each piece with its box" with scenarios {
         + `{"file":"piece-00001.json","photograph":"east","vertices":4,"triangles":2,`
         + `"low":[10400,0,0],"high":[20000,10000,0]}]}`
         + "\n"
+  })
+}
+
+test "the report lists each flawed face with its line" with scenarios {
+  with_tool(() => {
+    write_file("flawed.obj", two_squares + flawed_faces)
+    expect run_command("flawed.obj out --grid 0.1") == CommandResult {
+      stdout: "5 faces became 7 triangles in 1 piece: 1 collapsed, 1 partly collapsed, 1 folded\n",
+    }
+
+    expect read_file("out/report.json")
+      == `{"faces":5,"surviving_triangles":7,`
+        + `"collapsed":[{"face":3,"line":19,"triangles":1,"surviving":0}],`
+        + `"partly_collapsed":[{"face":4,"line":20,"triangles":2,"surviving":1}],`
+        + `"folded":[{"face":5,"line":21,"triangles":2,"surviving":2}]}`
+        + "\n"
+  })
+}
+
+test "a grid that's too coarse for anything gives a report and no pieces" with scenarios {
+  with_tool(() => {
+    expect run_command("wall.obj out --grid 100") == CommandResult {
+      stdout: "2 faces became 0 triangles in 0 pieces: 2 collapsed, 0 partly collapsed, 0 folded\n",
+    }
+
+    expect read_file("out/piece-00000.json") is none
   })
 }
 

@@ -1,0 +1,47 @@
+// The report of the faces that didn't come through whole.
+import json { Json }
+import ./surface { Flaw, Surface }
+
+pub data Report is Json {
+  faces: Size,
+  surviving_triangles: Size,
+  collapsed: List<Entry>,  // No triangle of these faces is left.
+  partly_collapsed: List<Entry>,
+  folded: List<Entry>,  // These couldn't be split without a triangle facing backward.
+}
+
+// People count faces from 1, as OBJ counts everything else.
+pub data Entry { face: Int, line: Int, triangles: Size, surviving: Size }
+
+pub fn Report.of(surface: Surface) -> Report {
+  // Any face that's recorded as having lost a triangle is listed.
+  claim every flaw in surface.flaws {
+    if flaw.surviving < flaw.triangles {
+      result.collapsed.has(entry(flaw)) or result.partly_collapsed.has(entry(flaw))
+    }
+  }
+
+  flaws = surface.flaws
+  Report {
+    faces: surface.face_count,
+    surviving_triangles: surface.triangles.size,
+    collapsed: flaws.filter(flaw => flaw.surviving == 0).map(entry),
+    partly_collapsed: flaws.filter(flaw => 0 < flaw.surviving < flaw.triangles).map(entry),
+    folded: flaws.filter(flaw => flaw.is_folded).map(entry),
+  }
+}
+
+fn entry(flaw: Flaw) -> Entry {
+  Entry {
+    face: Int(flaw.face) + 1,
+    line: flaw.line,
+    triangles: flaw.triangles,
+    surviving: flaw.surviving,
+  }
+}
+
+pub fn Report.summary(self, piece_count: Size) -> Text {
+  "{@faces.with_noun("face", "faces")} became {@surviving_triangles.with_noun("triangle", "triangles")}"
+    + " in {piece_count.with_noun("piece", "pieces")}: {@collapsed.size} collapsed,"
+    + " {@partly_collapsed.size} partly collapsed, {@folded.size} folded"
+}
