@@ -10,6 +10,7 @@ import ./documents { Manifest, PieceFile, Settings }
 import ./grid { Step }
 import ./grow
 import ./model { Model }
+import ./notes { Note }
 import ./obj
 import ./piece { Piece, VertexLimit }
 import ./report { Report }
@@ -19,6 +20,7 @@ import ./surface { Surface }
 data Options {
   model: cli.File,                     // the OBJ file to read
   out: cli.File,                       // the folder to create
+  notes: cli.File?,                    // a JSON list of notes, each with the numbers of its faces
   max_vertices: VertexLimit = 65_535,  // the most vertices in one piece
   grid: Step = 0.0001,                 // the grid's step for positions, in the model's units
   spot_grid: Step = 0.00001,           // the grid's step for spots, where a photograph is 1 wide
@@ -48,6 +50,32 @@ fn read_model(file: cli.File) -> Model {
         message: "{file.text()}:{invalid.line}: {invalid.problem.message}",
       }
       io.Error(reason) => Failure { trouble: :unusable_path, message: reason.unquoted() }
+    }
+  }
+}
+
+fn read_notes(file: cli.File, face_count: Size) -> List<Note> {
+  {
+    found = notes.read(io.read(file.path()))
+    notes.check_faces(found, face_count)
+    found
+  } catch e {
+    fail match e {
+      io.Error(reason) => Failure { trouble: :unusable_path, message: reason.unquoted() }
+      json.Error(reason) => Failure { trouble: :invalid_input, message: "{file.text()}: {reason}" }
+      notes.NoSuchFace(missing) => Failure {
+        trouble: :invalid_input,
+        message: "{file.text()}: note {missing.note_number} names face {missing.face},"
+          + " but the model has faces 1 to {face_count}",
+      }
+    }
+  }
+}
+
+fn warn_of_lost_notes(remapped: [notes.Remapped]) {
+  for at, note in remapped {
+    if note.triangles.is_empty() and not note.collapsed_faces.is_empty() {
+      io.print_error("scanpieces: note {at + 1} covers nothing, since all its faces collapsed")
     }
   }
 }
@@ -95,7 +123,14 @@ fn save(out: cli.File, surface: Surface, pieces: [Piece], summaries: [(Text, Tex
 fn run(options: Options) {
   check_is_free(options.out)
   surface = Surface.of(read_model(options.model), options.grid, options.spot_grid)
+  attached: List<Note> = if options.notes is some(file) {
+    read_notes(file, surface.face_count)
+  } else {
+    []
+  }
+
   pieces = grow.pieces(surface, options.max_vertices)
+  remapped = notes.remap(attached, pieces)
   settings = Settings {
     max_vertices: options.max_vertices,
     grid: options.grid,
@@ -105,8 +140,10 @@ fn run(options: Options) {
   findings = Report.of(surface)
   save(options.out, surface, pieces, [
     ("manifest.json", json.encode(Manifest.of(surface, pieces, settings))),
+    ("notes.json", json.encode(remapped)),
     ("report.json", json.encode(findings)),
   ])
+  warn_of_lost_notes(remapped)
   Console.print(findings.summary(pieces.size))
 }
 

@@ -89,6 +89,45 @@ test "a grid that's too coarse for anything gives a report and no pieces" with s
   })
 }
 
+test "notes follow their faces into the pieces, and keep what the scholars wrote" with scenarios {
+  with_tool(() => {
+    write_file("flawed.obj", two_squares + "\nv 2.01 0 0\nf 5/6 7/6 6/7")
+    write_file(
+      "notes.json",
+      `[{"text":"𓂀","faces":[3,2,1,2],"by":{"n":1.50}},{"faces":[2]},{"faces":[3]},{"faces":[]}]`,
+    )
+    run = run_command("flawed.obj out --notes notes.json --grid 0.1 --max-vertices 4")
+    expect run.exit_code == 0
+    expect run.stderr == "scanpieces: note 3 covers nothing, since all its faces collapsed\n"
+    expect read_file("out/notes.json")
+      == `[{"note":{"text":"𓂀","faces":[3,2,1,2],"by":{"n":1.50}},`
+        + `"triangles":[[0,0],[0,1],[1,0],[1,1]],"collapsed_faces":[3]},`
+        + `{"note":{"faces":[2]},"triangles":[[1,0],[1,1]],"collapsed_faces":[]},`
+        + `{"note":{"faces":[3]},"triangles":[],"collapsed_faces":[3]},`
+        + `{"note":{"faces":[]},"triangles":[],"collapsed_faces":[]}]`
+        + "\n"
+  })
+}
+
+test "notes that don't fit the model are refused" with scenarios {
+  with_tool(() => {
+    command = "wall.obj out --notes notes.json"
+    expect run_command(command) == refusal(2, "notes.json: no such file or folder")
+    for face in [0, 3] {
+      write_file("notes.json", `[{"faces":[1]},{"faces":[` + "{face}]\}]")
+      expect run_command(command)
+        == refusal(1, "notes.json: note 2 names face {face}, but the model has faces 1 to 2")
+    }
+
+    for text in ["", `[{"face":[1]}]`, `[{"faces":[1.5]}]`, `[{"faces":[1],"faces":[2]}]`] {
+      write_file("notes.json", text)
+      expect run_command(command).exit_code == 1
+    }
+
+    expect read_file("out/manifest.json") is none
+  })
+}
+
 test "bad input is refused, and nothing is written" with scenarios {
   with_tool(() => {
     write_file("bad.obj", two_squares + "\nf 1/1 2/2 9/1\n")

@@ -1,0 +1,122 @@
+// Moves scholars' notes from the model's faces to the pieces' triangles.
+import json { Json, RawJson }
+import ./piece { Piece }
+
+// A note is passed on as it was written, so it may have any fields besides `faces`. Face numbers in
+// this module count from 1, as they do in a note.
+pub data Note { original: RawJson, faces: List<Int> }
+
+data Attachment is Json { faces: List<Int> }
+
+pub fn read(text: [u8]) -> List<Note> {
+  attachments = json.decode_strict<List<Attachment>>(text, ignores_unknown_names: true)
+  originals = json.decode_strict<List<RawJson>>(text)
+  List.filled_by(originals.size, at => Note {
+    original: originals[at],
+    faces: attachments[at].faces,
+  })
+}
+
+pub data NoSuchFace { note_number: Int, face: Int }
+
+// A face that doesn't exist suggests that the notes were made on another version of the model.
+pub fn check_faces(notes: [Note], face_count: Size) {
+  claim succeeds == notes.all(note => note.faces.all(face => 1 <= face <= face_count))
+
+  for at, note in notes {
+    if note.faces.first_where(face => not (1 <= face <= face_count)) is some(face) {
+      fail NoSuchFace { note_number: at + 1, face }
+    }
+  }
+}
+
+// A piece's number, and a triangle's index in that piece.
+pub type Location = (Size, Size)
+
+pub data Remapped is Json { note: RawJson, triangles: List<Location>, collapsed_faces: List<Int> }
+
+// True if there's a triangle at the location, and it was cut from this face.
+spec fn is_from(pieces: [Piece], location: Location, face: Int) -> Bool {
+  location.0 < pieces.size
+    and location.1 < pieces[location.0].triangles.size
+    and pieces[location.0].triangles[location.1].source.face + 1 == face
+}
+
+spec fn covers_exactly(triangles: [Location], pieces: [Piece], faces: [Int]) -> Bool {
+  every location: Location {
+    triangles.has(location) == any face in faces { is_from(pieces, location, face) }
+  }
+}
+
+pub fn remap(notes: [Note], pieces: [Piece]) -> List<Remapped> {
+  claim result.size == notes.size
+  claim every at, note in notes { covers_exactly(result[at].triangles, pieces, note.faces) }
+
+  locations = locate(Set.of(notes.flat_map(note => note.faces)), pieces)
+  notes.map(note => remap_note(note, locations))
+}
+
+// Finds the triangles of each wanted face. A face that has none gets no entry.
+fn locate(wanted: Set<Int>, pieces: [Piece]) -> Map<Int, List<Location>> {
+  claim every face: Int {
+    every location: Location {
+      is_listed(result, face, location) == (wanted.has(face) and is_from(pieces, location, face))
+    }
+  }
+
+  var locations = Map<Int, List<Location>>()
+  for number, piece in pieces {
+    invariant lists_all_before(locations, wanted, pieces, number, 0)
+
+    for index, triangle in piece.triangles {
+      invariant lists_all_before(locations, wanted, pieces, number, index)
+
+      face = Int(triangle.source.face) + 1
+      if wanted.has(face) { locations.get_or_insert(face, []).push((number, index)) }
+    }
+  }
+
+  locations
+}
+
+spec fn lists_all_before(
+  locations: Map<Int, List<Location>>,
+  wanted: Set<Int>,
+  pieces: [Piece],
+  number: Int,
+  index: Int,
+) -> Bool {
+  every face: Int {
+    every location: Location {
+      is_listed(locations, face, location)
+        == (wanted.has(face)
+          and is_from(pieces, location, face)
+          and (location.0 < number or (location.0 == number and location.1 < index)))
+    }
+  }
+}
+
+spec fn is_listed(locations: Map<Int, List<Location>>, face: Int, location: Location) -> Bool {
+  locations.get(face) is some(listed) and listed.has(location)
+}
+
+fn remap_note(note: Note, locations: Map<Int, List<Location>>) -> Remapped {
+  claim every location: Location {
+    result.triangles.has(location)
+      == any face in note.faces { is_listed(locations, face, location) }
+  }
+
+  faces = Set.of(note.faces).keys()
+  var triangles = List<Location>()
+  for at, face in faces {
+    invariant every location: Location {
+      triangles.has(location) == any done in faces[..at] { is_listed(locations, done, location) }
+    }
+
+    if locations.get(face) is some(listed) { triangles.extend(listed) }
+  }
+
+  triangles.sort()
+  collapsed_faces = faces.filter(face => not locations.has(face)).sorted()
+  Remapped { note: note.original, triangles, collapsed_faces }
+}
