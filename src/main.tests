@@ -1,5 +1,7 @@
 // These tests run the real main on a simulated machine.
-import server/scenarios { CommandResult, check_all_or_nothing, read_file, run_command, write_file }
+import server/scenarios {
+  CommandResult, check_all_or_nothing, check_concurrent, read_file, run_command, write_file,
+}
 
 // Two squares, with a seam along the edge that they share.
 const two_squares = """
@@ -157,4 +159,12 @@ test "nothing is ever replaced" with scenarios {
 
 test "whatever fails, the output is whole or absent" with scenarios {
   with_tool(() => check_all_or_nothing("wall.obj out --max-vertices 4"))
+}
+
+test "two runs into the same folder don't mix their files" with scenarios {
+  with_tool(() => {
+    check_concurrent("wall.obj out --max-vertices 4", "wall.obj out --grid 0.5", busy: [
+      "couldn't save out",
+    ])
+  })
 }
