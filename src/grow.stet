@@ -8,7 +8,7 @@ import ./piece { Builder, Piece, VertexLimit }
 import ./surface { Surface, Triangle }
 
 pub fn pieces(surface: Surface, limit: VertexLimit) -> List<Piece> {
-  claim every piece in result { piece.vertices.size <= limit }
+  claim every piece in result { piece.limit == limit and piece.vertices.size <= limit }
 
   var grown = List<Piece>()
   for items in take items_by_photograph(surface) {

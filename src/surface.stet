@@ -22,6 +22,7 @@ pub data Surface {
 pub fn Surface.of(model: Model, step: Step, spot_step: Step) -> Surface {
   claim result.positions == model.positions.map(point => grid.snap_point(point, step))
   claim result.spots == model.spots.map(spot => grid.snap_spot(spot, spot_step))
+  claim every triangle in result.triangles { survives(triangle, result.positions) }
 
   positions = model.positions.map(point => grid.snap_point(point, step))
   spots = model.spots.map(spot => grid.snap_spot(spot, spot_step))
@@ -40,17 +41,31 @@ pub fn Surface.of(model: Model, step: Step, spot_step: Step) -> Surface {
   }
 }
 
+fn survives(triangle: Triangle, rounded: [Point]) -> Bool {
+  [a, b, c] = triangle.corners
+  geometry.has_area(rounded[a.position], rounded[b.position], rounded[c.position])
+}
+
 // The face is split by its shape as it was scanned, since rounding can make an outline cross
 // itself.
 fn add_face(edit triangles: List<Triangle>, model: Model, face: u32, rounded: [Point]) -> Flaw? {
+  // A face either adds all its triangles, or its flaw says how many it added.
+  claim triangles.size - (old triangles.size)
+    == if result is some(flaw) {
+      flaw.surviving
+    } else {
+      model.corners_of(model.faces[face]).size - 2
+    }
+
   polygon = model.faces[face]
   outline = model.corners_of(polygon)
   split = triangulate.split(outline.map(corner => model.positions[corner.position]))
   var surviving: Size = 0
   for [first, second, third] in split.triangles {
-    (a, b, c) = (outline[first], outline[second], outline[third])
-    if geometry.has_area(rounded[a.position], rounded[b.position], rounded[c.position]) {
-      triangles.push(Triangle { face, photograph: polygon.photograph, corners: [a, b, c] })
+    corners = [outline[first], outline[second], outline[third]]
+    triangle = Triangle { face, photograph: polygon.photograph, corners }
+    if survives(triangle, rounded) {
+      triangles.push(triangle)
       surviving += 1
     }
   }
