@@ -1,0 +1,4 @@
+[
+  {"text": "Offering table", "faces": [2]},
+  {"text": "Flood damage", "faces": [1, 3]}
+]
