@@ -1,4 +1,5 @@
 // Exact tests on points. The only floats here rank choices that are all valid.
+import arrays
 import ./grid { Coordinate, Point }
 
 pub data Flat { x: Coordinate, y: Coordinate }
@@ -46,29 +47,46 @@ pub fn has_area(a: Point, b: Point, c: Point) -> Bool {
   turn_along(0, a, b, c) != 0 or turn_along(1, a, b, c) != 0 or turn_along(2, a, b, c) != 0
 }
 
+fn area_along(axis: Axis, polygon: [Point]) -> F64 {
+  var area = 0.0
+  for at in 2..polygon.size {
+    area += F64(turn_along(axis, polygon[0], polygon[at - 1], polygon[at]))
+  }
+
+  area
+}
+
+// Is 0 only if the corners all look as if they're on one line.
+fn spread_along(axis: Axis, polygon: [Point]) -> F64 {
+  second = polygon.first_where(point => point != polygon[0]) else return 0.0
+  var spread = 0.0
+  for point in polygon {
+    spread += F64(turn_along(axis, polygon[0], second, point)).abs()
+  }
+
+  spread
+}
+
 // Returns a polygon as it looks along the axis that shows the most of it, from the side where it
 // runs counterclockwise.
 pub fn flatten(polygon: [Point]) -> List<Flat> {
   claim result.size == polygon.size
 
-  // The halves of a bow tie can cancel out along every axis, so `unsigned` breaks a tie.
-  var signed = [0.0; 3], unsigned = [0.0; 3], best: Axis = 0
-  for axis in 0..3 {
-    for at in 2..polygon.size {
-      area = F64(turn_along(axis, polygon[0], polygon[at - 1], polygon[at]))
-      signed[axis] += area
-      unsigned[axis] += area.abs()
-    }
+  areas = arrays.map([0, 1, 2], axis => area_along(axis, polygon))
+  var best: Axis = 0
+  for axis in 1..3 {
+    (shown, most) = (areas[axis].abs(), areas[best].abs())
 
-    shown = signed[axis].abs()
-    if shown > signed[best].abs()
-        or (shown == signed[best].abs() and unsigned[axis] > unsigned[best]) {
+    // A bow tie or a bent spike can have no net area along any axis, and still mustn't be seen edge
+    // on.
+    if shown > most
+        or (shown == most and spread_along(axis, polygon) > spread_along(best, polygon)) {
       best = axis
     }
   }
 
   polygon.map(point => {
     flat = seen_along(best, point)
-    if signed[best] < 0.0 { Flat { x: flat.y, y: flat.x } } else { flat }
+    if areas[best] < 0.0 { Flat { x: flat.y, y: flat.x } } else { flat }
   })
 }

@@ -50,6 +50,7 @@ const shapes: List<List<Xy>> = [
   [(0, 0), (1, 0), (2, 0), (3, 0), (3, 3), (2, 2), (1, 1)],          // corners along straight sides
   [(0, 0), (4, 0), (4, 0), (4, 4), (2, 1), (0, 4), (0, 0)],          // repeated corners
   [(0, 0), (4, 0), (6, 0), (6, 3), (6, 0), (4, 0), (4, 4), (0, 4)],  // a bent spike
+  [(0, 1), (1, 0), (0, 1), (0, 0), (0, 0)],                          // nothing but two spikes
   // A wall with a niche, whose outline goes in and out along a bridge.
   [(0, 0), (9, 0), (9, 9), (0, 9), (0, 0), (3, 3), (3, 6), (6, 6), (6, 3), (3, 3)],
   // A notch whose tip touches the far side.
