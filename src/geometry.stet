@@ -1,5 +1,4 @@
 // Exact tests on points. The only floats here rank choices that are all valid.
-import arrays
 import ./grid { Coordinate, Point }
 
 pub data Flat { x: Coordinate, y: Coordinate }
@@ -72,7 +71,7 @@ fn spread_along(axis: Axis, polygon: [Point]) -> F64 {
 pub fn flatten(polygon: [Point]) -> List<Flat> {
   claim result.size == polygon.size
 
-  areas = arrays.map([0, 1, 2], axis => area_along(axis, polygon))
+  areas = [area_along(0, polygon), area_along(1, polygon), area_along(2, polygon)]
   var best: Axis = 0
   for axis in 1..3 {
     (shown, most) = (areas[axis].abs(), areas[best].abs())

@@ -2,7 +2,7 @@
 //
 // A piece grows outward from a seed by distance, and not along edges. Scans are full of holes,
 // loose flakes and seams, and each of those would otherwise end a piece early.
-import arrays
+import ./model { Corner }
 import ./nearest { Item, Place, Tree }
 import ./piece { Builder, Piece, VertexLimit }
 import ./surface { Surface, Triangle }
@@ -29,9 +29,13 @@ fn items_by_photograph(surface: Surface) -> List<List<Item>> {
 }
 
 fn corner_places(surface: Surface, triangle: Triangle) -> [Place; 3] {
-  arrays.map(triangle.corners, corner => {
-    arrays.map(surface.positions[corner.position], coordinate => Int(coordinate))
-  })
+  [a, b, c] = triangle.corners
+  [place(surface, a), place(surface, b), place(surface, c)]
+}
+
+fn place(surface: Surface, corner: Corner) -> Place {
+  [x, y, z] = surface.positions[corner.position]
+  [x, y, z]
 }
 
 // Centers and widths are in thirds of a grid step, which makes a center exact.

@@ -1,11 +1,6 @@
-import arrays
-
 fn triangle(corners: [(u32, u32); 3]) -> Triangle {
-  Triangle {
-    face: 0,
-    photograph: 0,
-    corners: arrays.map(corners, ((position, spot)) => Corner { position, spot }),
-  }
+  made = corners.map(((position, spot)) => Corner { position, spot })
+  Triangle { face: 0, photograph: 0, corners: [made[0], made[1], made[2]] }
 }
 
 test "neighbors share vertices, up to exactly the limit" {
