@@ -2,6 +2,7 @@
 import server/scenarios {
   CommandResult, check_all_or_nothing, check_concurrent, read_file, run_command, write_file,
 }
+import ./samples { faces_on, five_cornered_square, leaning_ell, leaning_u, one_face, upright_ell }
 
 // Two squares, with a seam along the edge that they share.
 const two_squares = """
@@ -78,6 +79,58 @@ test "the report lists each flawed face with its line" with scenarios {
         + `"partly_collapsed":[{"face":4,"line":20,"triangles":2,"surviving":1}],`
         + `"folded":[{"face":5,"line":21,"triangles":2,"surviving":2}]}`
         + "\n"
+  })
+}
+
+fn expect_unreported(text: Str, options: Str, outcome: Str) {
+  write_file("panel.obj", text)
+  expect run_command("panel.obj out {options}".trim())
+    == CommandResult { stdout: "{outcome}: 0 collapsed, 0 partly collapsed, 0 folded\n" }
+}
+
+test "a concave panel keeps all its triangles" with scenarios {
+  (panel, triangles) = each((upright_ell, 4), (leaning_ell, 4), (leaning_u, 8))
+  with_tool(() => {
+    expect_unreported(one_face(panel), "", "1 face became {triangles} triangles in 1 piece")
+  })
+}
+
+test "a corner along a side is fine, whichever corner is written first" with scenarios {
+  faces = List.filled_by(5, start => List.filled_by(5, at => (start + at) % 5 + 1))
+  with_tool(() => {
+    text = faces_on(five_cornered_square, faces)
+    expect_unreported(text, "", "5 faces became 15 triangles in 1 piece")
+  })
+}
+
+test "a quad is whole even if rounding changes which diagonal is inside it" with scenarios {
+  with_tool(() => {
+    text = one_face(["1.4 0 2.6", "4.6 0 1.4", "3.5 0 1.1", "2.7 0 1.3"])
+    expect_unreported(text, "--grid 1", "1 face became 2 triangles in 1 piece")
+  })
+}
+
+test "a note on a sound panel covers all of it, in every piece" with scenarios {
+  with_tool(() => {
+    write_file("notes.json", `[{"text":"Offering list","faces":[1]}]`)
+    options = "--notes notes.json --max-vertices 3"
+    expect_unreported(one_face(upright_ell), options, "1 face became 4 triangles in 4 pieces")
+    expect read_file("out/notes.json")
+      == `[{"note":{"text":"Offering list","faces":[1]},`
+        + `"triangles":[[0,0],[1,0],[2,0],[3,0]],"collapsed_faces":[]}]`
+        + "\n"
+  })
+}
+
+test "faces that aren't sound are reported" with scenarios {
+  with_tool(() => {
+    positions: List<Text> = [
+      "0 0 0", "5 0 0", "5 0.3 0", "0 5 0", "2 0.2 0", "2 2 0", "2 0 0", "0 2 0",
+    ]
+    write_file("flawed.obj", faces_on(positions, [[1, 2, 3, 4], [1, 2, 5], [1, 6, 7, 8]]))
+    expect run_command("flawed.obj out --grid 1") == CommandResult {
+      stdout: "3 faces became 3 triangles in 1 piece: 1 collapsed, 1 partly collapsed, 1 folded\n",
+    }
   })
 }
 

@@ -28,3 +28,47 @@ pub fn wall(columns: Int, rows: Int, left: Int = 0) -> Text {
 
   text
 }
+
+// Returns a model in which each position has a spot of its own. Faces count positions from 1.
+pub fn faces_on(positions: [Text], faces: [List<Int>]) -> Text {
+  var text = ""
+  for at, position in positions { text.add("v {position}\nvt {at}e-2 {at * at}e-2\n") }
+  for face in faces {
+    text.add("f {face.map(corner => "{corner}/{corner}").join(" ")}\n")
+  }
+
+  text
+}
+
+pub fn one_face(positions: [Text]) -> Text {
+  faces_on(positions, [List.filled_by(positions.size, at => at + 1)])
+}
+
+// These panels are a meter wide. In each, three corners are in line but for the scan's last digit.
+pub const upright_ell: List<Text> = [
+  "0 0 0", "0.866025 0.5 0", "0.866025 0.5 0.5", "0.433013 0.25 0.5", "0.433013 0.25 1", "0 0 1",
+]
+
+pub const leaning_ell: List<Text> = [
+  "0 0 0",
+  "0.995588 0.087103 0.034899",
+  "0.978204 0.085582 0.534595",
+  "0.480411 0.04203 0.517145",
+  "0.463027 0.04051 1.016841",
+  "-0.034767 -0.003042 0.999391",
+]
+
+pub const five_cornered_square: List<Text> = ["0 0 0", "0.5 -0.000001 0", "1 0 0", "1 1 0", "0 1 0"]
+
+pub const leaning_u: List<Text> = [
+  "0 0 0",
+  "0.328069 0.057847 0.011633",
+  "0.656139 0.115695 0.023266",
+  "0.984208 0.173542 0.034899",
+  "0.949839 0.167482 1.03429",
+  "0.621769 0.109635 1.022657",
+  "0.644682 0.113675 0.356397",
+  "0.316613 0.055827 0.344763",
+  "0.2937 0.051787 1.011024",
+  "-0.034369 -0.00606 0.999391",
+]

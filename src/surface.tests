@@ -1,4 +1,4 @@
-import ./samples { read_model }
+import ./samples { leaning_ell, one_face, read_model }
 
 // Returns one face with these corners, on a grid of whole units.
 fn face_at(positions: [Text]) -> Surface {
@@ -38,4 +38,13 @@ test "a flat triangle that gains area on the grid is kept, since it fills a crac
 test "a face that crosses itself is kept and flagged" {
   expect face_at(["0 0 0", "2 2 0", "2 0 0", "0 2 0"]).flaws
     == [flaw(2, surviving: 2, is_folded: true)]
+}
+
+test "no triangle of a leaning panel faces into the wall" {
+  surface = Surface.of(read_model(one_face(leaning_ell)), 0.0001, 0.1)
+  for triangle in surface.triangles {
+    [a, b, c] = triangle.corners.map(corner => surface.positions[corner.position])
+      else panic("a triangle has three corners")
+    expect (b[0] - a[0]) * (c[2] - a[2]) > (b[2] - a[2]) * (c[0] - a[0])
+  }
 }
