@@ -1,9 +1,8 @@
 # Notes
 
 ## Open questions
-- SPEC.md names no formats. The model is read as Wavefront OBJ, whose corners name a position and a
-  spot separately, and the notes and all output are JSON. Is that what the project and its viewer use?
-- SPEC.md gives no vertex limit and no grid, so both are options. Are the defaults right?
+- Two axes can show exactly as much of a face, as on a wall at 45°. Is it enough for the face to be
+  sound along one of them? It's taken to be, and the first such axis of x, y and z is used.
 
 ## Rules that must always hold
 1. No piece has more vertices than the limit.
@@ -11,8 +10,14 @@
 3. Vertices on opposite sides of a texture seam are never merged.
 4. Each note covers exactly the surviving triangles of its original faces.
 5. Nothing vanishes unreported: each triangle is in exactly one piece, or its face is in the report.
-6. The triangles of a concave face cover that face and nothing else, and face the same way.
+6. A sound face comes through whole, on any grid, and is never reported. It has two triangles fewer
+   than it has corners, which all face its way and cover its rounded outline exactly. A face is
+   *sound* if its outline neither touches nor crosses itself, and runs the same way round, both as
+   scanned and as rounded. Corners along a straight side are fine. All this is as seen along the
+   axis that shows the most of the scanned face.
 7. The output appears whole or not at all, and never replaces anything.
+8. The triangles of any other face cover it as it was scanned and nothing else, and face the same
+   way, unless it's reported as `folded`.
 
 ## Other rules
 - A seam is wherever corners name different `vt` lines or photographs, even if the numbers are equal.
@@ -24,10 +29,11 @@
 - Coordinates must be within ±4e9, and are read to a billionth. A step has at most 8 decimal places.
 - The grid passes through the model's origin, so separate runs with the same step line up. A tie
   rounds toward positive infinity.
-- A face is split before it's rounded, as it looks along the axis that shows the most of it. Rounding
-  can then turn over a sliver that's about a step wide. That triangle is kept, and isn't reported.
+- A face that isn't sound is split before it's rounded, as it looks along the axis that shows the
+  most of it. Rounding can then turn over a sliver that's about a step wide. That triangle is kept,
+  and isn't reported.
 - A face that can't be split without a triangle facing backward, as when its outline crosses itself,
-  is still converted, and is reported as `folded`. Rule 6 can't hold for it.
+  is still converted, and is reported as `folded`.
 - A piece is on one photograph. It may hold nearby parts that don't touch, but not distant ones.
 - A note that names a face which doesn't exist is refused. One whose faces all collapsed is kept, with
   a warning. Collapsed faces don't change the exit code, even if nothing is left.

@@ -1,3 +1,5 @@
+import random
+import ./outlines { Xy, doubled_area, is_simple, is_tiled_by }
 import ./samples { leaning_ell, one_face, read_model }
 
 // Returns one face with these corners, on a grid of whole units.
@@ -46,5 +48,67 @@ test "no triangle of a leaning panel faces into the wall" {
     [a, b, c] = triangle.corners.map(corner => surface.positions[corner.position])
       else panic("a triangle has three corners")
     expect (b[0] - a[0]) * (c[2] - a[2]) > (b[2] - a[2]) * (c[0] - a[0])
+  }
+}
+
+fn seen(points: [Point], axis: Int) -> List<Xy> {
+  points.map(point => (point[(axis + 1) % 3], point[(axis + 2) % 3]))
+}
+
+// Returns the axes along which the face is sound, by the words of NOTES.md.
+fn sound_axes(scanned: [Point], step: Step) -> List<Int> {
+  rounded = scanned.map(point => grid.snap_point(point, step))
+  areas = List.filled_by(3, axis => doubled_area(seen(scanned, axis)))
+  [0, 1, 2].filter(axis => {
+    areas.all(area => area.abs() <= areas[axis].abs())
+      and is_simple(seen(scanned, axis))
+      and is_simple(seen(rounded, axis))
+      and doubled_area(seen(rounded, axis)).sign() == areas[axis].sign()
+  })
+}
+
+fn surface_of(scanned: [Point], step: Step) -> Surface {
+  Surface.of(read_model(one_face(scanned.map(([x, y, z]) => "{x}e-9 {y}e-9 {z}e-9"))), step, 0.1)
+}
+
+fn corners_on_grid(surface: Surface) -> List<List<Point>> {
+  surface.triangles.map(
+    triangle => triangle.corners.map(corner => surface.positions[corner.position])
+  )
+}
+
+fn expect_whole(scanned: [Point], step: Step) {
+  surface = surface_of(scanned, step)
+  expect surface.flaws.is_empty()
+  expect surface.triangles.size == scanned.size - 2
+  expect sound_axes(scanned, step).any(axis => {
+    is_tiled_by(
+      seen(surface.positions, axis),
+      corners_on_grid(surface).map(corners => seen(corners, axis)),
+    )
+  })
+}
+
+// A face is a few steps wide, so rounding moves its corners far, and puts many of them in line. It
+// leans any way, often so that two axes show as much of it, and may be warped.
+test "any sound face comes through whole" (seed: u32, is_warped: Bool) {
+  var rng = random.new(seed), face = List<Point>()
+  steps: [Step; 3] = [0.00000001, 0.00000002, 0.00000005]
+  step = steps[rng.below(3)]
+  (depth_axis, lean_u, lean_v) = (rng.below(3), rng.between(-2, 2), rng.between(-2, 2))
+  for _ in 0..60 {
+    (u, v) = (rng.between(-40, 40), rng.between(-40, 40))
+    var point: Point = [0; 3]
+    point[depth_axis] = lean_u * u + lean_v * v + if is_warped { rng.below(20) } else { 3 }
+    point[(depth_axis + 1) % 3] = 2 * u
+    point[(depth_axis + 2) % 3] = 2 * v
+    var grown = copy face
+    grown.insert(rng.below(face.size + 1), point)
+    if grown.size < 3 {
+      face = grown
+    } else if not sound_axes(grown, step).is_empty() {
+      expect_whole(grown, step)
+      face = grown
+    }
   }
 }

@@ -1,15 +1,5 @@
 import random
-
-// These checks do their own arithmetic, and use nothing from the geometry module.
-type Xy = (Int, Int)
-
-fn side(a: Xy, b: Xy, c: Xy) -> Int { (b.0 - a.0) * (c.1 - a.1) - (b.1 - a.1) * (c.0 - a.0) }
-
-fn edges(outline: [Xy]) -> List<(Xy, Xy)> {
-  List.filled_by(outline.size, at => (outline[at], outline[(at + 1) % outline.size]))
-}
-
-fn doubled_area(outline: [Xy]) -> Int { edges(outline).sum(((a, b)) => side((0, 0), a, b)) }
+import ./outlines { Xy, doubled_area, edges, is_simple, side }
 
 // Counts how often an outline winds around a point just beside `near`, which is on no edge.
 fn winding(outline: [Xy], near: Xy) -> Int {
@@ -65,21 +55,6 @@ test "awkward faces are covered exactly, on any wall, from any corner and in eit
     expect_exact_cover(outline, wall)
     expect_exact_cover(outline.reversed(), wall)
   }
-}
-
-fn touches(a: Xy, b: Xy, point: Xy) -> Bool {
-  side(a, b, point) == 0 and min(a, b) <= point <= max(a, b)
-}
-
-fn is_simple(outline: [Xy]) -> Bool {
-  for i, (a, b) in edges(outline) {
-    for j, (c, d) in edges(outline) {
-      if j != i and j != (i + 1) % outline.size and touches(a, b, c) { return false }
-      if side(a, b, c) * side(a, b, d) < 0 and side(c, d, a) * side(c, d, b) < 0 { return false }
-    }
-  }
-
-  true
 }
 
 // The lattice is small, so that many corners line up.

@@ -1,0 +1,34 @@
+// Slow, plain geometry for tests. It does its own arithmetic, and uses nothing from the program.
+pub type Xy = (Int, Int)
+
+pub fn side(a: Xy, b: Xy, c: Xy) -> Int { (b.0 - a.0) * (c.1 - a.1) - (b.1 - a.1) * (c.0 - a.0) }
+
+pub fn edges(outline: [Xy]) -> List<(Xy, Xy)> {
+  List.filled_by(outline.size, at => (outline[at], outline[(at + 1) % outline.size]))
+}
+
+pub fn doubled_area(outline: [Xy]) -> Int { edges(outline).sum(((a, b)) => side((0, 0), a, b)) }
+
+fn touches(a: Xy, b: Xy, point: Xy) -> Bool {
+  side(a, b, point) == 0 and min(a, b) <= point <= max(a, b)
+}
+
+pub fn is_simple(outline: [Xy]) -> Bool {
+  sides = edges(outline)
+  for i, (a, b) in sides {
+    for j, (c, d) in sides {
+      if j != i and j != (i + 1) % outline.size and touches(a, b, c) { return false }
+      if side(a, b, c) * side(a, b, d) < 0 and side(c, d, a) * side(c, d, b) < 0 { return false }
+    }
+  }
+
+  true
+}
+
+// True if the triangles all run the way that a simple outline does, and cover it exactly. They do
+// if their edges add up to the outline, since they then wind around each point as often as it does.
+pub fn is_tiled_by(outline: [Xy], triangles: [List<Xy>]) -> Bool {
+  drawn = triangles.flat_map(triangle => edges(triangle)) + edges(outline.reversed())
+  triangles.all(triangle => doubled_area(triangle).sign() == doubled_area(outline).sign())
+    and drawn.sorted() == drawn.map(((from, to)) => (to, from)).sorted()
+}
