@@ -1,7 +1,7 @@
 // Exact tests on points. The only floats here rank choices that are all valid.
 import ./grid { Coordinate, Point }
 
-pub data Flat { x: Coordinate, y: Coordinate }
+pub data Flat is Ordered { x: Coordinate, y: Coordinate }
 
 // Returns twice the area of the triangle, which is positive if the path a, b, c turns left.
 pub fn turn(a: Flat, b: Flat, c: Flat) -> i128 {
