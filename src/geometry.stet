@@ -66,26 +66,34 @@ fn spread_along(axis: Axis, polygon: [Point]) -> F64 {
   spread
 }
 
-// Returns a polygon as it looks along the axis that shows the most of it, from the side where it
-// runs counterclockwise.
-pub fn flatten(polygon: [Point]) -> List<Flat> {
-  claim result.size == polygon.size
+// A way to look at a polygon: along an axis, from one side or the other.
+pub type View { axis: Axis, is_from_behind: Bool }
 
+// Returns a view along each axis that shows the most of a polygon, from the side where it runs
+// counterclockwise. There's just one, unless axes tie.
+pub fn fullest_views(polygon: [Point]) -> List<View> {
   areas = [area_along(0, polygon), area_along(1, polygon), area_along(2, polygon)]
-  var best: Axis = 0
-  for axis in 1..3 {
-    (shown, most) = (areas[axis].abs(), areas[best].abs())
-
-    // A bow tie or a bent spike can have no net area along any axis, and still mustn't be seen edge
-    // on.
-    if shown > most
-        or (shown == most and spread_along(axis, polygon) > spread_along(best, polygon)) {
-      best = axis
+  var views = List<View>()
+  for axis in 0..3 {
+    if areas.all(area => area.abs() <= areas[axis].abs()) {
+      views.push(View { axis, is_from_behind: areas[axis] < 0.0 })
     }
   }
 
+  views
+}
+
+// A bow tie or a bent spike can have no net area along any axis, and still mustn't be seen edge on.
+pub fn best_view(polygon: [Point]) -> View {
+  fullest_views(polygon).max_by(view => spread_along(view.axis, polygon))
+    else panic("some axis shows the most")
+}
+
+pub fn View.flatten(self, polygon: [Point]) -> List<Flat> {
+  claim result.size == polygon.size
+
   polygon.map(point => {
-    flat = seen_along(best, point)
-    if areas[best] < 0.0 { Flat { x: flat.y, y: flat.x } } else { flat }
+    flat = seen_along(@axis, point)
+    if @is_from_behind { Flat { x: flat.y, y: flat.x } } else { flat }
   })
 }

@@ -46,8 +46,6 @@ fn survives(triangle: Triangle, rounded: [Point]) -> Bool {
   geometry.has_area(rounded[a.position], rounded[b.position], rounded[c.position])
 }
 
-// The face is split by its shape as it was scanned, since rounding can make an outline cross
-// itself.
 fn add_face(edit triangles: List<Triangle>, model: Model, face: u32, rounded: [Point]) -> Flaw? {
   // A face either adds all its triangles, or its flaw says how many it added.
   claim triangles.size - (old triangles.size)
@@ -59,7 +57,10 @@ fn add_face(edit triangles: List<Triangle>, model: Model, face: u32, rounded: [P
 
   polygon = model.faces[face]
   outline = model.corners_of(polygon)
-  split = triangulate.split(outline.map(corner => model.positions[corner.position]))
+  split = triangulate.split(
+    outline.map(corner => model.positions[corner.position]),
+    outline.map(corner => rounded[corner.position]),
+  )
   var surviving: Size = 0
   for [first, second, third] in split.triangles {
     corners = [outline[first], outline[second], outline[third]]

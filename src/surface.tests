@@ -42,6 +42,11 @@ test "a face that crosses itself is kept and flagged" {
     == [flaw(2, surviving: 2, is_folded: true)]
 }
 
+test "a face that crosses itself as scanned is flagged, even if rounding untangles it" {
+  expect face_at(["0 0 0", "4 1.3 0", "2.5 3.8 0", "3.3 0.9 0"]).flaws
+    == [flaw(2, surviving: 2, is_folded: true)]
+}
+
 test "no triangle of a leaning panel faces into the wall" {
   surface = Surface.of(read_model(one_face(leaning_ell)), 0.0001, 0.1)
   for triangle in surface.triangles {

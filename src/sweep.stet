@@ -12,6 +12,11 @@ data Edge { from: Flat, to: Flat }
 pub fn is_simple_counterclockwise(points: [Flat]) -> Bool {
   require points.size >= 3
 
+  // Most faces are quads, and it's much quicker to look for a diagonal that's inside one.
+  if points is [a, b, c, d] {
+    return (turn(a, b, c) > 0 and turn(a, c, d) > 0) or (turn(a, b, d) > 0 and turn(b, c, d) > 0)
+  }
+
   var order: List<Size> = List.filled_by(points.size, corner => corner), met = List<Edge>()
   order.sort_by(corner => points[corner])
   for rank, corner in order {

@@ -1,6 +1,7 @@
 // Splits a polygon into triangles, by cutting off ears.
 import ./geometry { Flat, is_spike, roundness, turn }
 import ./grid { Point }
+import ./sweep { is_simple_counterclockwise }
 
 // The triangles name the polygon's corners by index, and keep its direction of travel.
 //
@@ -8,16 +9,42 @@ import ./grid { Point }
 // is what `is_folded` says, they cover the polygon exactly.
 pub data Split { triangles: List<[Size; 3]>, is_folded: Bool }
 
+// Splits a face, given its corners as they were scanned and as they're rounded. A sound face is
+// split by its rounded outline, since that's where its triangles have to fit.
+pub fn split(scanned: [Point], rounded: [Point]) -> Split {
+  require scanned.size >= 3 and rounded.size == scanned.size
+
+  if scanned.size > 3 and sound_outline(scanned, rounded) is some(points) {
+    return Split { triangles: split_flat(points), is_folded: false }
+  }
+
+  split_as_scanned(scanned)
+}
+
+// Returns a face's rounded outline, or none if the face isn't sound, as NOTES.md defines that.
+fn sound_outline(scanned: [Point], rounded: [Point]) -> List<Flat>? {
+  for view in geometry.fullest_views(scanned) {
+    points = view.flatten(rounded)
+    if is_simple_counterclockwise(points) and is_simple_counterclockwise(view.flatten(scanned)) {
+      return points
+    }
+  }
+
+  none
+}
+
 // Triangles with no area are returned too. Rounding may give one some area, and then it fills what
 // would be a crack beside the next face.
-pub fn split(polygon: [Point]) -> Split {
-  require polygon.size >= 3
-
+fn split_as_scanned(polygon: [Point]) -> Split {
   if polygon.size == 3 { return Split { triangles: [[0, 1, 2]], is_folded: false } }
-  points = geometry.flatten(polygon)
-  triangles = if points.size == 4 { split_quad(points) } else { cut_ears(points) }
+  points = geometry.best_view(polygon).flatten(polygon)
+  triangles = split_flat(points)
   is_folded = triangles.any(([a, b, c]) => turn(points[a], points[b], points[c]) < 0)
   Split { triangles, is_folded }
+}
+
+fn split_flat(points: [Flat]) -> List<[Size; 3]> {
+  if points.size == 4 { split_quad(points) } else { cut_ears(points) }
 }
 
 // Chooses the diagonal whose worse triangle is rounder, since slivers are the first to collapse.

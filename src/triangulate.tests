@@ -22,7 +22,7 @@ fn placed(outline: [Xy], wall: Wall) -> List<Point> {
 }
 
 fn expect_exact_cover(outline: [Xy], wall: Wall) {
-  found = split(placed(outline, wall))
+  found = split_as_scanned(placed(outline, wall))
   expect found.triangles.size == outline.size - 2
   expect not found.is_folded
   triangles = found.triangles.map(triangle => triangle.map(corner => outline[corner]))
@@ -67,7 +67,7 @@ test "any simple polygon is covered exactly, with no empty triangle" (seed: u32,
   }
 
   expect_exact_cover(outline, wall)
-  for [a, b, c] in split(placed(outline, wall)).triangles {
+  for [a, b, c] in split_as_scanned(placed(outline, wall)).triangles {
     expect side(outline[a], outline[b], outline[c]) != 0
   }
 }
@@ -75,20 +75,20 @@ test "any simple polygon is covered exactly, with no empty triangle" (seed: u32,
 test "any outline at all is covered exactly, or is said to be folded" (corners: List<(u8, u8)>) {
   outline: List<Xy> = corners.map(((x, y)) => (Int(x) % 5, Int(y) % 5))
   if outline.size < 3 { return }
-  found = split(placed(outline, :floor))
+  found = split_as_scanned(placed(outline, :floor))
   expect found.triangles.size == outline.size - 2
   if not found.is_folded { expect_exact_cover(outline, :floor) }
 }
 
-expect split(placed([(0, 0), (2, 2), (2, 0), (0, 2)], :floor)).is_folded
+expect split_as_scanned(placed([(0, 0), (2, 2), (2, 0), (0, 2)], :floor)).is_folded
 
 test "a quad is split so as to avoid a sliver" {
-  found = split(placed([(0, 0), (50, -1), (100, 0), (50, 150)], :floor))
+  found = split_as_scanned(placed([(0, 0), (50, -1), (100, 0), (50, 150)], :floor))
   expect found.triangles == [[0, 1, 3], [1, 2, 3]]
 }
 
 test "the largest coordinates don't overflow" {
   far = 4_000_000_000_000_000_000
   outline = [(-far, -far), (far, -far), (far, far), (0, 1 - far), (-far, far)]
-  expect not split(placed(outline, :floor)).is_folded
+  expect not split_as_scanned(placed(outline, :floor)).is_folded
 }
