@@ -117,3 +117,17 @@ test "any sound face comes through whole" (seed: u32, is_warped: Bool) {
     }
   }
 }
+
+test "a vast, thin L comes through whole" {
+  (far, near) = (1_000_000_000_000_000_000, 999_999_999_999_999_990)
+  ell: List<Point> = [
+    [far, far, 0],
+    [far, 0, 0],
+    [0, 0, 0],
+    [0, 10, 0],
+    [near, 10, 0],
+    [near, far, 0],
+  ]
+  start = each(0..6)
+  expect surface_of(ell[start..] + ell[..start], 0.00000001).flaws.is_empty()
+}
