@@ -131,3 +131,19 @@ test "a vast, thin L comes through whole" {
   start = each(0..6)
   expect surface_of(ell[start..] + ell[..start], 0.00000001).flaws.is_empty()
 }
+
+// The face is a band that zigzags across the whole range of coordinates, and is one step high.
+test "a face is seen from the right side, however little of its box it fills" (seed: u32) {
+  var rng = random.new(seed), band = List<Point>()
+  far = 4_000_000_000_000_000_000
+  for column in -3..=rng.below(4) {
+    (x, y) = (column * (far / 3), rng.between(-far, far - 10))
+    band.push([x, y, 0])
+    band.insert(0, [x, y + 10, 0])
+  }
+
+  start = rng.below(band.size)
+  face = band[start..] + band[..start]
+  expect surface_of(face, 0.00000001).flaws.is_empty()
+  expect surface_of(face.reversed(), 0.00000001).flaws.is_empty()
+}
