@@ -46,13 +46,23 @@ pub fn has_area(a: Point, b: Point, c: Point) -> Bool {
   turn_along(0, a, b, c) != 0 or turn_along(1, a, b, c) != 0 or turn_along(2, a, b, c) != 0
 }
 
-fn area_along(axis: Axis, polygon: [Point]) -> F64 {
-  var area = 0.0
+// A number as its high part and its low 64 bits, which compare as the number does.
+type Wide = (i128, i128)
+
+fn carried(high: i128, low: i128) -> Wide { (high + (low >> 64), low & 0xffff_ffff_ffff_ffff) }
+
+// Twice a polygon's area. It's exact, since a thin face's is a tiny difference between large sums,
+// and it's wide, since an outline can wind round many times.
+data Area { amount: Wide, is_clockwise: Bool }
+
+fn area_along(axis: Axis, polygon: [Point]) -> Area {
+  var sum: Wide = (0, 0)
   for at in 2..polygon.size {
-    area += F64(turn_along(axis, polygon[0], polygon[at - 1], polygon[at]))
+    sum = carried(sum.0, sum.1 + turn_along(axis, polygon[0], polygon[at - 1], polygon[at]))
   }
 
-  area
+  is_clockwise = sum.0 < 0
+  Area { amount: if is_clockwise { carried(-sum.0, -sum.1) } else { sum }, is_clockwise }
 }
 
 // Is 0 only if the corners all look as if they're on one line.
@@ -75,8 +85,8 @@ pub fn fullest_views(polygon: [Point]) -> List<View> {
   areas = [area_along(0, polygon), area_along(1, polygon), area_along(2, polygon)]
   var views = List<View>()
   for axis in 0..3 {
-    if areas.all(area => area.abs() <= areas[axis].abs()) {
-      views.push(View { axis, is_from_behind: areas[axis] < 0.0 })
+    if areas.all(area => area.amount <= areas[axis].amount) {
+      views.push(View { axis, is_from_behind: areas[axis].is_clockwise })
     }
   }
 

@@ -92,3 +92,10 @@ test "the largest coordinates don't overflow" {
   outline = [(-far, -far), (far, -far), (far, far), (0, 1 - far), (-far, far)]
   expect not split_as_scanned(placed(outline, :floor)).is_folded
 }
+
+test "an outline that winds round the largest square many times doesn't overflow" {
+  far = 4_000_000_000_000_000_000
+  square: List<Xy> = [(-far, -far), (-far, far), (far, far), (far, -far)]
+  face = placed(square + square + square, :floor)
+  expect split(face, face).triangles.size == 10
+}
