@@ -13,12 +13,14 @@ fn touches(a: Xy, b: Xy, point: Xy) -> Bool {
   side(a, b, point) == 0 and min(a, b) <= point <= max(a, b)
 }
 
+fn separates(a: Xy, b: Xy, c: Xy, d: Xy) -> Bool { side(a, b, c).sign() * side(a, b, d).sign() < 0 }
+
 pub fn is_simple(outline: [Xy]) -> Bool {
   sides = edges(outline)
   for i, (a, b) in sides {
     for j, (c, d) in sides {
       if j != i and j != (i + 1) % outline.size and touches(a, b, c) { return false }
-      if side(a, b, c) * side(a, b, d) < 0 and side(c, d, a) * side(c, d, b) < 0 { return false }
+      if separates(a, b, c, d) and separates(c, d, a, b) { return false }
     }
   }
 

@@ -1,6 +1,6 @@
 import random
 import ./outlines { Xy, doubled_area, is_simple, is_tiled_by }
-import ./samples { leaning_ell, one_face, read_model }
+import ./samples { five_cornered_square, leaning_ell, leaning_u, one_face, read_model, upright_ell }
 
 // Returns one face with these corners, on a grid of whole units.
 fn face_at(positions: [Text]) -> Surface {
@@ -146,4 +146,30 @@ test "a face is seen from the right side, however little of its box it fills" (s
   face = band[start..] + band[..start]
   expect surface_of(face, 0.00000001).flaws.is_empty()
   expect surface_of(face.reversed(), 0.00000001).flaws.is_empty()
+}
+
+// Returns a triangle's height above its longest side.
+fn width(corners: [Point]) -> F64 {
+  longest = List
+      .filled_by(3, at => {
+        [0, 1, 2].sum(axis => (corners[at][axis] - corners[(at + 1) % 3][axis]).pow(2))
+      })
+      .max()
+    else panic("a triangle has sides")
+  squared_area = [0, 1, 2].sum(axis => doubled_area(seen(corners, axis)).pow(2))
+  (F64(squared_area) / F64(longest)).sqrt()
+}
+
+const panels: List<List<Text>> = [upright_ell, leaning_ell, five_cornered_square, leaning_u]
+
+fn expect_no_hairline(panel: [Point]) {
+  for start in 0..panel.size {
+    face = panel[start..] + panel[..start]
+    expect_whole(face, 0.0001)
+    for corners in corners_on_grid(surface_of(face, 0.0001)) { expect width(corners) >= 100.0 }
+  }
+}
+
+test "a roomy panel has no hairline, whichever corner is written first" {
+  expect_no_hairline(read_model(one_face(panels[each(0..panels.size)])).positions)
 }
