@@ -29,6 +29,8 @@
 - Coordinates must be within ±4e9, and are read to a billionth. A step has at most 8 decimal places.
 - The grid passes through the model's origin, so separate runs with the same step line up. A tie
   rounds toward positive infinity.
+- A sound face gets no hairline where there's room to avoid one. The L, the U and the five-cornered
+  square in src/samples.tests, at any angle, get no triangle under 100 steps wide on the default grid.
 - A face that isn't sound is split before it's rounded, as it looks along the axis that shows the
   most of it. Rounding can then turn over a sliver that's about a step wide. That triangle is kept,
   and isn't reported.

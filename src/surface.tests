@@ -1,3 +1,4 @@
+import math
 import random
 import ./outlines { Xy, doubled_area, is_simple, is_tiled_by }
 import ./samples { five_cornered_square, leaning_ell, leaning_u, one_face, read_model, upright_ell }
@@ -172,4 +173,27 @@ fn expect_no_hairline(panel: [Point]) {
 
 test "a roomy panel has no hairline, whichever corner is written first" {
   expect_no_hairline(read_model(one_face(panels[each(0..panels.size)])).positions)
+}
+
+// Turns a point about an axis, and keeps six decimal places, as a scan does.
+fn turned(point: Point, axis: Int, angle: F64) -> Point {
+  (u, v) = ((axis + 1) % 3, (axis + 2) % 3)
+  (x, y) = (F64(point[u] / 1000), F64(point[v] / 1000))
+  var moved = point
+  moved[u] = 1000 * ((x * angle.cos() - y * angle.sin()).round().to_int() else panic("it's small"))
+  moved[v] = 1000 * ((x * angle.sin() + y * angle.cos()).round().to_int() else panic("it's small"))
+  moved
+}
+
+test "a roomy panel has no hairline at any angle" (seed: u32) {
+  var rng = random.new(seed)
+  for panel in panels {
+    var points = read_model(one_face(panel)).positions
+    for axis in 0..3 {
+      angle = rng.float() * math.tau
+      points = points.map(point => turned(point, axis, angle))
+    }
+
+    expect_no_hairline(points)
+  }
 }
