@@ -10,10 +10,16 @@ pub fn turn(a: Flat, b: Flat, c: Flat) -> i128 {
   i128(b.x - a.x) * (c.y - a.y) - i128(b.y - a.y) * (c.x - a.x)
 }
 
-// True if the path a, b, c stands still or doubles straight back at b.
-pub fn is_spike(a: Flat, b: Flat, c: Flat) -> Bool {
-  turn(a, b, c) == 0 and i128(a.x - b.x) * (c.x - b.x) + i128(a.y - b.y) * (c.y - b.y) >= 0
+// Is positive if the angle at b is less than a right angle, and 0 if it is one.
+fn dot(a: Flat, b: Flat, c: Flat) -> i128 {
+  i128(a.x - b.x) * (c.x - b.x) + i128(a.y - b.y) * (c.y - b.y)
 }
+
+// True if the path a, b, c stands still or doubles straight back at b.
+pub fn is_spike(a: Flat, b: Flat, c: Flat) -> Bool { turn(a, b, c) == 0 and dot(a, b, c) >= 0 }
+
+// Returns the cotangent of the angle at b, where the path a, b, c turns left.
+pub fn cotangent(a: Flat, b: Flat, c: Flat) -> F64 { F64(dot(a, b, c)) / F64(turn(a, b, c)) }
 
 // Is largest for a triangle with equal sides, 0 for one with no area, and negative for a right
 // turn.
@@ -23,7 +29,7 @@ pub fn roundness(a: Flat, b: Flat, c: Flat) -> F64 {
   F64(area) / (squared_distance(a, b) + squared_distance(b, c) + squared_distance(c, a))
 }
 
-fn squared_distance(a: Flat, b: Flat) -> F64 { F64(a.x - b.x).powi(2) + F64(a.y - b.y).powi(2) }
+pub fn squared_distance(a: Flat, b: Flat) -> F64 { F64(a.x - b.x).powi(2) + F64(a.y - b.y).powi(2) }
 
 type Axis = Int where 0 <= it < 3
 

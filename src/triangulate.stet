@@ -1,5 +1,6 @@
 // Splits a polygon into triangles, by cutting off ears.
-import ./geometry { Flat, is_spike, roundness, turn }
+import ./delaunay
+import ./geometry { Flat, is_spike, roundness, squared_distance, turn }
 import ./grid { Point }
 import ./sweep { is_simple_counterclockwise }
 
@@ -15,7 +16,13 @@ pub fn split(scanned: [Point], rounded: [Point]) -> Split {
   require scanned.size >= 3 and rounded.size == scanned.size
 
   if scanned.size > 3 and sound_outline(scanned, rounded) is some(points) {
-    return Split { triangles: split_flat(points), is_folded: false }
+    triangles = if points.size == 4 {
+      split_quad(points)
+    } else {
+      delaunay.improve(points, cut_short_ears(points))
+    }
+
+    return Split { triangles, is_folded: false }
   }
 
   split_as_scanned(scanned)
@@ -38,13 +45,9 @@ fn sound_outline(scanned: [Point], rounded: [Point]) -> List<Flat>? {
 fn split_as_scanned(polygon: [Point]) -> Split {
   if polygon.size == 3 { return Split { triangles: [[0, 1, 2]], is_folded: false } }
   points = geometry.best_view(polygon).flatten(polygon)
-  triangles = split_flat(points)
+  triangles = if points.size == 4 { split_quad(points) } else { cut_ears(points) }
   is_folded = triangles.any(([a, b, c]) => turn(points[a], points[b], points[c]) < 0)
   Split { triangles, is_folded }
-}
-
-fn split_flat(points: [Flat]) -> List<[Size; 3]> {
-  if points.size == 4 { split_quad(points) } else { cut_ears(points) }
 }
 
 // Chooses the diagonal whose worse triangle is rounder, since slivers are the first to collapse.
@@ -97,6 +100,21 @@ fn cut_ears(points: [Flat]) -> List<[Size; 3]> {
     }
   }
 
+  take ring.triangles
+}
+
+// Cuts up a simple polygon, which never runs out of ears. Making the shorter cuts first goes down a
+// strip in a zigzag. A fan would need a flip for every pair of corners on its two sides.
+fn cut_short_ears(points: [Flat]) -> List<[Size; 3]> {
+  var ring = Ring(points), candidates = ring.corners_left()
+  while not candidates.is_empty() {
+    candidates = ring.cut_round(candidates)
+    candidates.sort_by(
+      corner => squared_distance(points[ring.before[corner]], points[ring.after[corner]])
+    )
+  }
+
+  if not ring.is_done() { panic("a simple polygon has an ear") }
   take ring.triangles
 }
 

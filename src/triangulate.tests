@@ -1,5 +1,5 @@
 import random
-import ./outlines { Xy, doubled_area, edges, is_simple, side }
+import ./outlines { Xy, doubled_area, edges, is_simple, is_tiled_by, side }
 
 // Counts how often an outline winds around a point just beside `near`, which is on no edge.
 fn winding(outline: [Xy], near: Xy) -> Int {
@@ -58,7 +58,7 @@ test "awkward faces are covered exactly, on any wall, from any corner and in eit
 }
 
 // The lattice is small, so that many corners line up.
-test "any simple polygon is covered exactly, with no empty triangle" (seed: u32, wall: Wall) {
+fn simple_outline(seed: u32) -> List<Xy> {
   var rng = random.new(seed), outline: List<Xy> = [(2, 2), (5, 2), (3, 5)]
   for _ in 0..80 {
     var grown = copy outline
@@ -66,9 +66,36 @@ test "any simple polygon is covered exactly, with no empty triangle" (seed: u32,
     if is_simple(grown) { outline = grown }
   }
 
+  outline
+}
+
+test "any simple polygon is covered exactly, with no empty triangle" (seed: u32, wall: Wall) {
+  outline = simple_outline(seed)
   expect_exact_cover(outline, wall)
   for [a, b, c] in split_as_scanned(placed(outline, wall)).triangles {
     expect side(outline[a], outline[b], outline[c]) != 0
+  }
+}
+
+fn is_in_circle(a: Xy, b: Xy, c: Xy, point: Xy) -> Bool {
+  sum = [(a, b, c), (b, c, a), (c, a, b)].sum(((first, second, third)) => {
+    ((first.0 - point.0).pow(2) + (first.1 - point.1).pow(2)) * side(point, second, third)
+  })
+
+  sum * side(a, b, c) > 0
+}
+
+// This is Delaunay's condition, under which no other diagonals would widen the sharpest angle.
+test "no triangle of a sound face has a neighbor's corner in its circle" (seed: u32) {
+  outline = simple_outline(seed)
+  if outline.size <= 4 { return }
+  face = placed(outline, :floor)
+  triangles = split(face, face).triangles
+  expect is_tiled_by(outline, triangles.map(triangle => triangle.map(corner => outline[corner])))
+  for [a, b, c] in triangles {
+    for other in triangles.filter(other => other.count(corner => [a, b, c].has(corner)) == 2) {
+      expect not other.any(far => is_in_circle(outline[a], outline[b], outline[c], outline[far]))
+    }
   }
 }
 
