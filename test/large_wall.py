@@ -118,6 +118,10 @@ for number, face in enumerate(faces, 1):
     assert len(locations[number]) == surviving.get(number, len(face) - 2)
     assert areas[number] == doubled_area([rounded(corner) for corner in face])
 
+    # A face is sound unless rounding brings two of its corners together.
+    if len({(x, z) for x, _, z in map(rounded, face)}) == len(face):
+        assert number not in surviving
+
 for note, remapped in zip(notes, load("notes.json"), strict=True):
     named = sorted(set(note["faces"]))
     assert remapped["note"] == note

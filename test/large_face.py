@@ -1,0 +1,44 @@
+#!/usr/bin/env python3
+"""Converts single sound faces of 100,000 corners, and checks that each comes through whole."""
+import json
+import math
+import os
+import subprocess
+
+HALF = 50_000
+
+
+def turned(outline, angle):
+    cos, sin = math.cos(angle), math.sin(angle)
+    return [(x * cos - y * sin, x * sin + y * cos) for x, y in outline]
+
+
+strip = [(n / 100, 0) for n in range(HALF)] + [(n / 100, 1) for n in reversed(range(HALF))]
+arc = [(math.cos(3 * n / HALF), math.sin(3 * n / HALF)) for n in range(HALF)]
+arch = [(100 * x, 100 * y) for x, y in arc] + [(80 * x, 80 * y) for x, y in reversed(arc)]
+
+for name, outline in [("strip", strip), ("turned", turned(strip, 0.4)), ("arch", arch)]:
+    count = len(outline)
+    with open(f"{name}.obj", "w") as file:
+        file.writelines(f"v {x:.6f} {y:.6f} 0\nvt {n}e-5 0\n" for n, (x, y) in enumerate(outline))
+        file.write("f " + " ".join(f"{n}/{n}" for n in range(1, count + 1)) + "\n")
+
+    # Each takes under a second, and over a minute if the work grows with the square of the corners.
+    command = [os.environ["PROGRAM"], f"{name}.obj", name, "--max-vertices", str(count)]
+    run = subprocess.run(command, check=True, capture_output=True, text=True, timeout=30)
+    assert run.stdout == (
+        "1 face became 99,998 triangles in 1 piece: 0 collapsed, 0 partly collapsed, 0 folded\n"
+    )
+
+    with open(f"{name}/piece-00000.json") as file:
+        piece = json.load(file)
+    edges = set()
+    for triangle in piece["triangles"]:
+        a, b, c = (piece["vertices"][at] for at in triangle)
+        doubled_area = (b[0] - a[0]) * (c[1] - a[1]) - (b[1] - a[1]) * (c[0] - a[0])
+        assert doubled_area > 0
+        edges |= {(a[3], b[3]), (b[3], c[3]), (c[3], a[3])}  # A spot's u is its corner's number.
+    assert len(edges) == 3 * (count - 2)
+    assert {(a, b) for a, b in edges if (b, a) not in edges} == {
+        (n, (n + 1) % count) for n in range(count)
+    }
