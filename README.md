@@ -21,6 +21,10 @@ That creates the folder tmp/wall, and prints:
 The output folder must be new. The exit code is 1 for a mistake in the model or the notes, 2 for a
 bad option, a file that can't be read or an output that exists, and 3 if saving failed.
 
+A sound face comes through whole on any grid, and is never reported. That's one whose outline neither
+touches nor crosses itself, and runs the same way round, both as scanned and as rounded. NOTES.md has
+the exact rule, and says what becomes of other faces.
+
 A model of 20 million triangles (1.2 GB) took 24 seconds and 3 GB of memory.
 
 ## Input
@@ -53,9 +57,14 @@ Proved, about the records that are then written as JSON:
 
 Only tested:
 - Reading the model and the notes, and writing the JSON.
-- That a face's triangles cover it exactly, and that each one with area lands in exactly one piece.
+- That a sound face keeps all its triangles, which face its way and cover its rounded outline exactly,
+  and that it isn't reported.
+- That a sound face gets no hairlines where there's room.
+- That any other face's triangles cover it as it was scanned, unless it's reported as folded.
+- That each triangle with area lands in exactly one piece.
 - That the report and each note's `collapsed_faces` list the right faces.
 - That pieces are compact and well filled.
 - That the output is whole or absent after a kill, a power cut or a failing disk, and replaces nothing.
 
 test/large_wall.py checks the built program's output for a wall of 160,000 faces, by its own arithmetic.
+test/large_face.py does the same for single faces of 100,000 corners.
