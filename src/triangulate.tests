@@ -21,11 +21,39 @@ fn placed(outline: [Xy], wall: Wall) -> List<Point> {
   })
 }
 
-fn expect_exact_cover(outline: [Xy], wall: Wall) {
-  found = split_as_scanned(placed(outline, wall))
+// A step of 1 leaves an outline as it is, and one of 1000 shrinks it to a point, which is never
+// sound.
+const steps: [Int; 4] = [1, 2, 3, 1000]
+
+fn on_grid(outline: [Xy], step: Int) -> List<Xy> {
+  outline.map(((x, y)) => ((x + step / 2).floor_div(step), (y + step / 2).floor_div(step)))
+}
+
+fn split_on(outline: [Xy], wall: Wall, step: Int) -> Split {
+  split(placed(outline, wall), placed(on_grid(outline, step), wall))
+}
+
+fn drawn_on(outline: [Xy], found: Split) -> List<List<Xy>> {
+  found.triangles.map(triangle => triangle.map(corner => outline[corner]))
+}
+
+fn is_sound(outline: [Xy], rounded: [Xy]) -> Bool {
+  is_simple(outline)
+    and is_simple(rounded)
+    and doubled_area(outline).sign() == doubled_area(rounded).sign()
+}
+
+// Checks rule 6 of NOTES.md if the face is sound on this grid, and otherwise rule 8.
+fn expect_exact_cover(outline: [Xy], step: Int, found: Split) {
   expect found.triangles.size == outline.size - 2
   expect not found.is_folded
-  triangles = found.triangles.map(triangle => triangle.map(corner => outline[corner]))
+  rounded = on_grid(outline, step)
+  if is_sound(outline, rounded) {
+    expect is_tiled_by(rounded, drawn_on(rounded, found))
+    return
+  }
+
+  triangles = drawn_on(outline, found)
   area = doubled_area(outline)
   expect triangles.all(triangle => doubled_area(triangle) * area >= 0)
   expect triangles.sum(triangle => doubled_area(triangle).abs()) == area.abs()
@@ -47,13 +75,18 @@ const shapes: List<List<Xy>> = [
   [(0, 0), (8, 0), (8, 8), (5, 8), (4, 0), (3, 8), (0, 8)],
 ]
 
-test "awkward faces are covered exactly, on any wall, from any corner and in either direction" {
-  shape = shapes[each(0..shapes.size)]
+// Returns the shape from each of its corners, in both directions.
+fn ways_to_write(shape: [Xy]) -> List<List<Xy>> {
+  forward = List.filled_by(shape.size, start => shape[start..] + shape[..start])
+  forward + forward.map(outline => outline.reversed())
+}
+
+test "awkward faces are covered exactly, on any wall and grid, from any corner and either way" {
   wall = each(Wall.all)
-  for start in 0..shape.size {
-    outline = shape[start..] + shape[..start]
-    expect_exact_cover(outline, wall)
-    expect_exact_cover(outline.reversed(), wall)
+  for outline in ways_to_write(shapes[each(0..shapes.size)]) {
+    for step in steps {
+      expect_exact_cover(outline, step, split_on(outline, wall, step))
+    }
   }
 }
 
@@ -71,9 +104,12 @@ fn simple_outline(seed: u32) -> List<Xy> {
 
 test "any simple polygon is covered exactly, with no empty triangle" (seed: u32, wall: Wall) {
   outline = simple_outline(seed)
-  expect_exact_cover(outline, wall)
-  for [a, b, c] in split_as_scanned(placed(outline, wall)).triangles {
-    expect side(outline[a], outline[b], outline[c]) != 0
+  for step in steps {
+    found = split_on(outline, wall, step)
+    expect_exact_cover(outline, step, found)
+    if not is_sound(outline, on_grid(outline, step)) {
+      expect is_tiled_by(outline, drawn_on(outline, found))
+    }
   }
 }
 
@@ -94,35 +130,80 @@ test "no triangle of a sound face has a neighbor's corner in its circle" (seed: 
   expect is_tiled_by(outline, triangles.map(triangle => triangle.map(corner => outline[corner])))
   for [a, b, c] in triangles {
     for other in triangles.filter(other => other.count(corner => [a, b, c].has(corner)) == 2) {
-      expect not other.any(far => is_in_circle(outline[a], outline[b], outline[c], outline[far]))
+      expect not other.any(tip => is_in_circle(outline[a], outline[b], outline[c], outline[tip]))
     }
   }
 }
 
-test "any outline at all is covered exactly, or is said to be folded" (corners: List<(u8, u8)>) {
-  outline: List<Xy> = corners.map(((x, y)) => (Int(x) % 5, Int(y) % 5))
-  if outline.size < 3 { return }
-  found = split_as_scanned(placed(outline, :floor))
+fn expect_covered_or_folded(outline: [Xy], wall: Wall, step: Int) {
+  found = split_on(outline, wall, step)
   expect found.triangles.size == outline.size - 2
-  if not found.is_folded { expect_exact_cover(outline, :floor) }
+  if found.is_folded {
+    // Calling every face folded mustn't pass.
+    areas = drawn_on(outline, found).map(triangle => doubled_area(triangle))
+    expect areas.any(area => area < 0) and areas.any(area => area > 0)
+    expect not is_simple(outline)
+  } else {
+    expect_exact_cover(outline, step, found)
+  }
 }
 
-expect split_as_scanned(placed([(0, 0), (2, 2), (2, 0), (0, 2)], :floor)).is_folded
+test "any outline at all is covered exactly, or is said to be folded" (
+  corners: List<(u8, u8)>,
+  wall: Wall,
+) {
+  outline: List<Xy> = corners.map(((x, y)) => (Int(x) % 5, Int(y) % 5))
+  if outline.size < 3 { return }
+  for step in steps { expect_covered_or_folded(outline, wall, step) }
+}
+
+test "so is every outline of up to five corners on a lattice of 3 by 3" {
+  (count, step) = (each(3, 4, 5), each(1, 2))
+  for code in 0..9.pow(count) {
+    outline = List.filled_by(count, at => (code / 9.pow(at) % 3, code / 9.pow(at) / 3 % 3))
+    expect_covered_or_folded(outline, :floor, step)
+  }
+}
+
+expect split_on([(0, 0), (2, 2), (2, 0), (0, 2)], :floor, 1).is_folded
 
 test "a quad is split so as to avoid a sliver" {
-  found = split_as_scanned(placed([(0, 0), (50, -1), (100, 0), (50, 150)], :floor))
+  found = split_on([(0, 0), (50, -1), (100, 0), (50, 150)], :floor, each(1, 1000))
   expect found.triangles == [[0, 1, 3], [1, 2, 3]]
 }
 
-test "the largest coordinates don't overflow" {
-  far = 4_000_000_000_000_000_000
-  outline = [(-far, -far), (far, -far), (far, far), (0, 1 - far), (-far, far)]
-  expect not split_as_scanned(placed(outline, :floor)).is_folded
+const far = 4_000_000_000_000_000_000
+
+// Splits a face that's too large for the tests' arithmetic, and judges its triangles on a small one
+// whose corners all turn the same ways.
+fn expect_cover_like(vast: [Xy], small: [Xy]) {
+  for step in steps {
+    expect_exact_cover(
+      small,
+      step,
+      split(placed(vast, :floor), placed(on_grid(small, step), :floor)),
+    )
+  }
+
+  expect_exact_cover(small, 1, split_on(vast, :floor, 1))
+}
+
+test "a face with the largest coordinates is covered exactly" {
+  notched = ways_to_write([(-far, -far), (far, -far), (far, far), (0, 1 - far), (-far, far)])
+  small = ways_to_write([(-9, -9), (9, -9), (9, 9), (0, -8), (-9, 9)])
+  for at, vast in notched { expect_cover_like(vast, small[at]) }
+}
+
+test "awkward faces are covered exactly when they're stretched to the largest coordinates" {
+  for small in ways_to_write(shapes[each(0..shapes.size)]) {
+    expect_cover_like(
+      small.map(((x, y)) => (x * (far / 9 * 2) - far, y * (far / 9 * 2) - far)),
+      small,
+    )
+  }
 }
 
 test "an outline that winds round the largest square many times doesn't overflow" {
-  far = 4_000_000_000_000_000_000
   square: List<Xy> = [(-far, -far), (-far, far), (far, far), (far, -far)]
-  face = placed(square + square + square, :floor)
-  expect split(face, face).triangles.size == 10
+  expect split_on(square + square + square, :floor, 1).triangles.size == 10
 }
