@@ -14,6 +14,14 @@ pub data Report is Json {
 pub data Entry { face: Int, line: Int, triangles: Size, surviving: Size }
 
 pub fn Report.of(surface: Surface) -> Report {
+  claim result.faces == surface.face_count and result.surviving_triangles == surface.triangles.size
+  claim lists(result.collapsed, surface.flaws.filter(flaw => flaw.surviving == 0))
+  claim lists(
+    result.partly_collapsed,
+    surface.flaws.filter(flaw => flaw.surviving != 0 and flaw.surviving < flaw.triangles),
+  )
+  claim lists(result.folded, surface.flaws.filter(flaw => flaw.is_folded))
+
   // Any face that's recorded as having lost a triangle is listed.
   claim every flaw in surface.flaws {
     if flaw.surviving < flaw.triangles {
@@ -28,6 +36,16 @@ pub fn Report.of(surface: Surface) -> Report {
     collapsed: flaws.filter(flaw => flaw.surviving == 0).map(entry),
     partly_collapsed: flaws.filter(flaw => 0 < flaw.surviving < flaw.triangles).map(entry),
     folded: flaws.filter(flaw => flaw.is_folded).map(entry),
+  }
+}
+
+// True if there's an entry for each of the flaws, in order, and no other.
+spec fn lists(entries: [Entry], flaws: [Flaw]) -> Bool {
+  entries.size == flaws.size and every at, flaw in flaws {
+    entries[at].face == flaw.face + 1
+      and entries[at].line == flaw.line
+      and entries[at].triangles == flaw.triangles
+      and entries[at].surviving == flaw.surviving
   }
 }
 
