@@ -1,6 +1,6 @@
 // The JSON files that the command writes. README.md describes them.
 import json { Json }
-import ./grid { Step }
+import ./grid { Point, Step }
 import ./model { Corner }
 import ./piece { Piece, VertexLimit }
 import ./surface { Surface }
@@ -74,21 +74,37 @@ pub data Listing {
 }
 
 pub fn Manifest.of(surface: Surface, pieces: [Piece], settings: Settings) -> Manifest {
+  claim result.settings == settings and result.pieces.size == pieces.size
+  claim every number, piece in pieces {
+    result.pieces[number].file == piece_name(number)
+      and if PieceFile.of(surface, piece) returns file { describes(result.pieces[number], file) }
+  }
+
   Manifest {
     settings,
     pieces: List.filled_by(pieces.size, number => listing(surface, pieces[number], number)),
   }
 }
 
-fn listing(surface: Surface, piece: Piece, number: Size) -> Listing {
-  var low = [Int.max_value(); 3], high = [Int.min_value(); 3]
-  for corner in piece.vertices {
-    for axis, coordinate in surface.positions[corner.position] {
-      low[axis] = min(low[axis], coordinate)
-      high[axis] = max(high[axis], coordinate)
+// True if the listing has the file's photograph and counts, and the smallest box around its
+// vertices.
+pub spec fn describes(listed: Listing, file: PieceFile) -> Bool {
+  listed.photograph == file.photograph
+    and listed.vertices == file.vertices.size
+    and listed.triangles == file.triangles.size
+    and every axis in 0..3 {
+      (every vertex in file.vertices { listed.low[axis] <= vertex[axis] <= listed.high[axis] })
+        and (file.vertices.is_empty()
+          or ((any vertex in file.vertices { vertex[axis] == listed.low[axis] })
+            and (any vertex in file.vertices { vertex[axis] == listed.high[axis] })))
     }
-  }
+}
 
+fn listing(surface: Surface, piece: Piece, number: Size) -> Listing {
+  claim result.file == piece_name(number)
+  claim if PieceFile.of(surface, piece) returns file { describes(result, file) }
+
+  (low, high) = box_around(piece.vertices.map(corner => surface.positions[corner.position]))
   Listing {
     file: piece_name(number),
     photograph: surface.photographs[piece.photograph],
@@ -97,4 +113,28 @@ fn listing(surface: Surface, piece: Piece, number: Size) -> Listing {
     low,
     high,
   }
+}
+
+// True if the points all lie from `low` to `high` along the axis, and some point is at each end.
+spec fn spans(points: [Point], axis: Int, low: Int, high: Int) -> Bool {
+  if points.is_empty() { return low == Int.max_value() and high == Int.min_value() }
+  (every point in points { low <= point[axis] <= high })
+    and (any point in points { point[axis] == low })
+    and (any point in points { point[axis] == high })
+}
+
+fn box_around(points: [Point]) -> ([Int; 3], [Int; 3]) {
+  claim every axis in 0..3 { spans(points, axis, result.0[axis], result.1[axis]) }
+
+  var low = [Int.max_value(); 3], high = [Int.min_value(); 3]
+  for at, [x, y, z] in points {
+    invariant spans(points[..at], 0, low[0], high[0])
+    invariant spans(points[..at], 1, low[1], high[1])
+    invariant spans(points[..at], 2, low[2], high[2])
+
+    low = [min(low[0], x), min(low[1], y), min(low[2], z)]
+    high = [max(high[0], x), max(high[1], y), max(high[2], z)]
+  }
+
+  (low, high)
 }
