@@ -48,12 +48,34 @@ spec fn covers_exactly(triangles: [Location], pieces: [Piece], faces: [Int]) -> 
   }
 }
 
+// True if the list is in order, and has nothing twice.
+spec fn ascends<T: Exact + Ordered>(items: [T]) -> Bool {
+  every at in 1..items.size { items[at - 1] < items[at] }
+}
+
+spec fn lists_collapsed(collapsed: [Int], pieces: [Piece], faces: [Int]) -> Bool {
+  every face: Int {
+    collapsed.has(face)
+      == (faces.has(face) and not any location: Location { is_from(pieces, location, face) })
+  }
+}
+
+pub spec fn is_remapped(remapped: Remapped, note: Note, pieces: [Piece]) -> Bool {
+  opaque
+  remapped.note == note.original
+    and covers_exactly(remapped.triangles, pieces, note.faces)
+    and ascends(remapped.triangles)
+    and lists_collapsed(remapped.collapsed_faces, pieces, note.faces)
+    and ascends(remapped.collapsed_faces)
+}
+
 pub fn remap(notes: [Note], pieces: [Piece]) -> List<Remapped> {
   claim result.size == notes.size
-  claim every at, note in notes { covers_exactly(result[at].triangles, pieces, note.faces) }
+  claim every at, note in notes { is_remapped(result[at], note, pieces) }
 
   locations = locate(Set.of(notes.flat_map(note => note.faces)), pieces)
-  notes.map(note => remap_note(note, locations))
+  searched: ProofOnly<List<Piece>> = proof_only(pieces)
+  notes.map(note => remap_note(note, locations, searched))
 }
 
 // Finds the triangles of each wanted face. A face that has none gets no entry.
@@ -64,12 +86,15 @@ fn locate(wanted: Set<Int>, pieces: [Piece]) -> Map<Int, List<Location>> {
     }
   }
 
+  claim has_no_repeats(result)
+
   var locations = Map<Int, List<Location>>()
   for number, piece in pieces {
-    invariant lists_all_before(locations, wanted, pieces, number, 0)
+    invariant lists_all_before(locations, wanted, pieces, number, 0) and has_no_repeats(locations)
 
     for index, triangle in piece.triangles {
       invariant lists_all_before(locations, wanted, pieces, number, index)
+        and has_no_repeats(locations)
 
       face = Int(triangle.source.face) + 1
       if wanted.has(face) { locations.get_or_insert(face, []).push((number, index)) }
@@ -100,23 +125,43 @@ spec fn is_listed(locations: Map<Int, List<Location>>, face: Int, location: Loca
   locations.get(face) is some(listed) and listed.has(location)
 }
 
-fn remap_note(note: Note, locations: Map<Int, List<Location>>) -> Remapped {
-  claim every location: Location {
-    result.triangles.has(location)
-      == any face in note.faces { is_listed(locations, face, location) }
+spec fn has_no_repeats(locations: Map<Int, List<Location>>) -> Bool {
+  every _, listed in locations {
+    listed.size > 0 and listed.all_distinct(location => location)
   }
+}
+
+fn remap_note(
+  note: Note,
+  locations: Map<Int, List<Location>>,
+  pieces: ProofOnly<List<Piece>>,
+) -> Remapped {
+  proved require has_no_repeats(locations)
+  proved require every face in note.faces {
+    every location: Location {
+      is_listed(locations, face, location) == is_from(pieces, location, face)
+    }
+  }
+
+  claim is_remapped(result, note, pieces)
 
   faces = Set.of(note.faces).keys()
   var triangles = List<Location>()
   for at, face in faces {
-    invariant every location: Location {
-      triangles.has(location) == any done in faces[..at] { is_listed(locations, done, location) }
-    }
+    invariant covers_exactly(triangles, pieces, faces[..at])
+    invariant triangles.all_distinct(location => location)
 
     if locations.get(face) is some(listed) { triangles.extend(listed) }
   }
 
   triangles.sort()
   collapsed_faces = faces.filter(face => not locations.has(face)).sorted()
+  prove every face in note.faces {
+    if locations.get(face) is some(listed) { is_from(pieces, listed[0], face) }
+  }
+
+  prove lists_collapsed(collapsed_faces, pieces, note.faces)
+  prove covers_exactly(triangles, pieces, note.faces)
+  prove ascends(triangles) and ascends(collapsed_faces)
   Remapped { note: note.original, triangles, collapsed_faces }
 }
