@@ -4,24 +4,48 @@
 // loose flakes and seams, and each of those would otherwise end a piece early.
 import ./model { Corner }
 import ./nearest { Item, Place, Tree }
-import ./piece { Builder, Piece, VertexLimit }
+import ./piece { Builder, Piece, VertexLimit, all_sources }
 import ./surface { Surface, Triangle }
 
 pub fn pieces(surface: Surface, limit: VertexLimit) -> List<Piece> {
   claim every piece in result { piece.limit == limit and piece.vertices.size <= limit }
 
+  // Each triangle is in exactly one piece, and the pieces have nothing else.
+  claim is_permutation(all_sources(result), surface.triangles)
+
+  groups = items_by_photograph(surface)
+  spec all = groups
   var grown = List<Piece>()
-  for items in take items_by_photograph(surface) {
+  for done, items in take groups {
+    invariant every triangle: Triangle {
+      all_sources(grown).count_of(triangle) == copies_in_groups(triangle, all[..done], surface)
+    }
+
     var unplaced = Tree(items)
-    while unplaced.first() is some(seed) { grown.push(grow(surface, limit, seed, edit unplaced)) }
+    while unplaced.first() is some(seed) {
+      invariant every triangle: Triangle {
+        all_sources(grown).count_of(triangle) + copies(triangle, unplaced.left(), surface)
+          == copies_in_groups(triangle, all[..done + 1], surface)
+      }
+
+      grown.push(grow(surface, limit, seed, edit unplaced))
+    }
   }
 
   grown
 }
 
 fn items_by_photograph(surface: Surface) -> List<List<Item>> {
+  claim every triangle: Triangle {
+    copies_in_groups(triangle, result, surface) == surface.triangles.count_of(triangle)
+  }
+
   var groups = List.filled(surface.photographs.size, List<Item>())
   for id, triangle in surface.triangles {
+    invariant every other: Triangle {
+      copies_in_groups(other, groups, surface) == surface.triangles[..id].count_of(other)
+    }
+
     groups[triangle.photograph].push(Item { id, place: center(surface, triangle) })
   }
 
@@ -51,10 +75,19 @@ fn width(surface: Surface, triangle: Triangle) -> Int {
 
 fn grow(surface: Surface, limit: VertexLimit, seed: Item, edit unplaced: Tree) -> Piece {
   claim result.limit == limit
+  claim every triangle: Triangle {
+    result.sources().count_of(triangle) + copies(triangle, unplaced.left(), surface)
+      == copies(triangle, (old unplaced).left(), surface)
+  }
 
   first = surface.triangles[seed.id]
   var builder = Builder(limit, first.photograph), radius = width(surface, first)
   unplaced.take_nearest(seed.place, (id, distance) => {
+    invariant every triangle: Triangle {
+      builder.piece.sources().count_of(triangle) + copies(triangle, unplaced.left(), surface)
+        == copies(triangle, (old unplaced).left(), surface)
+    }
+
     triangle = surface.triangles[id]
     if is_too_far(builder.piece, radius, distance) and not builder.touches(triangle) {
       return false
@@ -72,4 +105,13 @@ fn grow(surface: Surface, limit: VertexLimit, seed: Item, edit unplaced: Tree) -
 fn is_too_far(piece: Piece, radius: Int, distance: Int) -> Bool {
   not piece.vertices.is_empty()
     and F64(distance) > 2.0 * F64(radius) * (F64(piece.limit) / F64(piece.vertices.size)).sqrt()
+}
+
+// Counts the items that stand for this triangle. A face that doubles back can have one twice.
+spec fn copies(triangle: Triangle, items: [Item], surface: Surface) -> Int {
+  items.count(item => surface.triangles.get(item.id) == triangle)
+}
+
+spec fn copies_in_groups(triangle: Triangle, groups: [List<Item>], surface: Surface) -> Int {
+  groups.sum(items => copies(triangle, items, surface))
 }

@@ -23,6 +23,10 @@ pub type Piece {
     }
   }
 
+pub spec fn Piece.sources(self) -> [Triangle] { @triangles.map(indexed => indexed.source) }
+
+pub spec fn all_sources(pieces: [Piece]) -> [Triangle] { pieces.flat_map(piece => piece.sources()) }
+
 pub type Builder { pub readonly piece: Piece, indices: Map<Corner, u32> = Map() }
   claim every corner, index in @indices { @piece.vertices.get(index) == corner }
 
@@ -42,10 +46,7 @@ pub fn Builder.add(edit self, triangle: Triangle) -> Bool {
   require triangle.photograph == @piece.photograph
   claim result or identical(self, old self)
   claim if (old @piece.vertices.size) + 3 <= @piece.limit { result }
-  claim if result {
-    @piece.triangles.map(indexed => indexed.source)
-      == (old @piece.triangles).map(indexed => indexed.source) + [triangle]
-  }
+  claim if result { @piece.sources() == (old @piece).sources() + [triangle] }
 
   [a, b, c] = triangle.corners
   needed = Int(not @indices.has(a)) + Int(not @indices.has(b)) + Int(not @indices.has(c))
