@@ -6,15 +6,13 @@ import file_trees
 import io
 import json
 import system
-import ./documents { Manifest, PieceFile, Settings }
+import ./conversion { Conversion }
+import ./documents { PieceFile, Settings }
 import ./grid { Step }
-import ./grow
 import ./model { Model }
 import ./notes { Note }
 import ./obj
-import ./piece { Piece, VertexLimit }
-import ./report { Report }
-import ./surface { Surface }
+import ./piece { VertexLimit }
 
 // Converts a polygon model in OBJ format into small indexed triangle pieces for a viewer.
 data Options {
@@ -102,7 +100,7 @@ fn add_file(edit tree: file_trees.TreeWriter, name: Str, text: Str) {
 }
 
 // The folder appears whole or not at all.
-fn save(out: cli.File, surface: Surface, pieces: [Piece], summaries: [(Text, Text)]) {
+fn save(out: cli.File, converted: Conversion) {
   options = system.TreeOptions {
     max_total_bytes: Size.largest(),
     max_entries: Size.largest(),
@@ -110,11 +108,14 @@ fn save(out: cli.File, surface: Surface, pieces: [Piece], summaries: [(Text, Tex
   }
 
   file_trees.save_tree_with(out.path(), options, (edit tree) => {
-    for number, piece in pieces {
-      add_file(edit tree, documents.piece_name(number), json.encode(PieceFile.of(surface, piece)))
+    for number, piece in converted.pieces {
+      file = PieceFile.of(converted.surface, piece)
+      add_file(edit tree, documents.piece_name(number), json.encode(file))
     }
 
-    for (name, text) in summaries { add_file(edit tree, name, text) }
+    add_file(edit tree, "manifest.json", json.encode(converted.manifest))
+    add_file(edit tree, "notes.json", json.encode(converted.notes))
+    add_file(edit tree, "report.json", json.encode(converted.report))
   }) catch e {
     fail Failure { trouble: :not_saved, message: "couldn't save {out.text()}: {e}" }
   }
@@ -122,29 +123,23 @@ fn save(out: cli.File, surface: Surface, pieces: [Piece], summaries: [(Text, Tex
 
 fn run(options: Options) {
   check_is_free(options.out)
-  surface = Surface.of(read_model(options.model), options.grid, options.spot_grid)
+  model = read_model(options.model)
   attached: List<Note> = if options.notes is some(file) {
-    read_notes(file, surface.face_count)
+    read_notes(file, model.faces.size)
   } else {
     []
   }
 
-  pieces = grow.pieces(surface, options.max_vertices)
-  remapped = notes.remap(attached, pieces)
   settings = Settings {
     max_vertices: options.max_vertices,
     grid: options.grid,
     spot_grid: options.spot_grid,
   }
 
-  findings = Report.of(surface)
-  save(options.out, surface, pieces, [
-    ("manifest.json", json.encode(Manifest.of(surface, pieces, settings))),
-    ("notes.json", json.encode(remapped)),
-    ("report.json", json.encode(findings)),
-  ])
-  warn_of_lost_notes(remapped)
-  Console.print(findings.summary(pieces.size))
+  converted = Conversion.of(model, attached, settings)
+  save(options.out, converted)
+  warn_of_lost_notes(converted.notes)
+  Console.print(converted.report.summary(converted.pieces.size))
 }
 
 fn main() -> u8 {

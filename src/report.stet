@@ -1,6 +1,9 @@
 // The report of the faces that didn't come through whole.
+part proofs/report
+
 import json { Json }
-import ./surface { Flaw, Surface }
+import ./model { Face }
+import ./surface { Flaw, Surface, are_flaws_of, flaws_of }
 
 pub data Report is Json {
   faces: Size,
@@ -15,12 +18,7 @@ pub data Entry { face: Int, line: Int, triangles: Size, surviving: Size }
 
 pub fn Report.of(surface: Surface) -> Report {
   claim result.faces == surface.face_count and result.surviving_triangles == surface.triangles.size
-  claim lists(result.collapsed, surface.flaws.filter(flaw => flaw.surviving == 0))
-  claim lists(
-    result.partly_collapsed,
-    surface.flaws.filter(flaw => flaw.surviving != 0 and flaw.surviving < flaw.triangles),
-  )
-  claim lists(result.folded, surface.flaws.filter(flaw => flaw.is_folded))
+  claim lists_flaws(result, surface.flaws)
 
   // Any face that's recorded as having lost a triangle is listed.
   claim every flaw in surface.flaws {
@@ -37,6 +35,15 @@ pub fn Report.of(surface: Surface) -> Report {
     partly_collapsed: flaws.filter(flaw => 0 < flaw.surviving < flaw.triangles).map(entry),
     folded: flaws.filter(flaw => flaw.is_folded).map(entry),
   }
+}
+
+pub spec fn lists_flaws(report: Report, flaws: [Flaw]) -> Bool {
+  lists(report.collapsed, flaws.filter(flaw => flaw.surviving == 0))
+    and lists(
+      report.partly_collapsed,
+      flaws.filter(flaw => flaw.surviving != 0 and flaw.surviving < flaw.triangles),
+    )
+    and lists(report.folded, flaws.filter(flaw => flaw.is_folded))
 }
 
 // True if there's an entry for each of the flaws, in order, and no other.
@@ -62,4 +69,36 @@ pub fn Report.summary(self, piece_count: Size) -> Text {
   "{@faces.with_noun("face", "faces")} became {@surviving_triangles.with_noun("triangle", "triangles")}"
     + " in {piece_count.with_noun("piece", "pieces")}: {@collapsed.size} collapsed,"
     + " {@partly_collapsed.size} partly collapsed, {@folded.size} folded"
+}
+
+// True if the report has this face once in each list where it belongs, and in no other. The face
+// counts from 0.
+pub spec fn tells_of(
+  report: Report,
+  face: Int,
+  polygon: Face,
+  surviving: Int,
+  is_folded: Bool,
+) -> Bool {
+  triangles = polygon.end - polygon.start - 2
+  times_listed(face, report.collapsed) == Int(surviving == 0)
+    and times_listed(face, report.partly_collapsed) == Int(0 < surviving < triangles)
+    and times_listed(face, report.folded) == Int(is_folded)
+    and every listed in report.collapsed + report.partly_collapsed + report.folded {
+      if listed.face == face + 1 {
+        listed.line == polygon.line
+          and listed.triangles == triangles
+          and listed.surviving == surviving
+      }
+    }
+}
+
+spec fn times_listed(face: Int, entries: [Entry]) -> Int {
+  entries.count(listed => listed.face == face + 1)
+}
+
+pub spec fn names_only(report: Report, face_count: Int) -> Bool {
+  every listed in report.collapsed + report.partly_collapsed + report.folded {
+    1 <= listed.face <= face_count
+  }
 }
