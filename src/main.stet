@@ -14,6 +14,19 @@ import ./notes { Note }
 import ./obj
 import ./piece { VertexLimit }
 
+// All the output goes through one save, which makes a whole folder or none, and replaces nothing.
+claim never uses files except [
+  files.read,
+  file_trees.save_tree_with,
+  file_trees.TreeWriter.add_file,
+]
+
+claim before file_trees.save_tree_with(_, options, _) {
+  options.durable
+    and not (options.replace_target or options.allow_empty_target)
+    and not file_trees.save_tree_with called
+}
+
 // Converts a polygon model in OBJ format into small indexed triangle pieces for a viewer.
 data Options {
   model: cli.File,                     // the OBJ file to read
@@ -122,6 +135,14 @@ fn save(out: cli.File, converted: Conversion) {
 }
 
 fn run(options: Options) {
+  claim before Conversion.of(_, _, settings) {
+    settings.max_vertices == options.max_vertices
+      and settings.grid == options.grid
+      and settings.spot_grid == options.spot_grid
+  }
+
+  claim if succeeds { file_trees.save_tree_with returned _ }
+
   check_is_free(options.out)
   model = read_model(options.model)
   attached: List<Note> = if options.notes is some(file) {
