@@ -1,4 +1,6 @@
 // Splits a polygon into triangles, by cutting off ears.
+part proofs/triangulate
+
 import ./delaunay
 import ./geometry { Flat, is_spike, roundness, squared_distance, turn }
 import ./grid { Point }
@@ -10,10 +12,57 @@ import ./sweep { is_simple_counterclockwise }
 // is what `is_folded` says, they cover the polygon exactly.
 pub data Split { triangles: List<[Size; 3]>, is_folded: Bool }
 
+// Is 1 if the edge from `a` to `b` goes from `from` to `to`, and -1 if it goes the other way.
+spec fn along(a: Int, b: Int, from: Int, to: Int) -> Int {
+  Int(a == from and b == to) - Int(a == to and b == from)
+}
+
+spec fn drawn(triangles: [[Size; 3]], from: Int, to: Int) -> Int {
+  triangles.sum(
+    ([a, b, c]) => along(a, b, from, to) + along(b, c, from, to) + along(c, a, from, to)
+  )
+}
+
+spec fn next_corner(corner: Int, count: Int) -> Int {
+  if corner == count - 1 { 0 } else { corner + 1 }
+}
+
+// True if there are two triangles fewer than corners, and their edges add up to the outline, where
+// two that go opposite ways cancel.
+spec fn add_up_to_outline(triangles: [[Size; 3]], count: Int) -> Bool {
+  triangles.size == count - 2
+    and triangles.all(([a, b, c]) => max(a, max(b, c)) < count)
+    and every from in 0..count {
+      every to in 0..count {
+        drawn(triangles, from, to)
+          == Int(to == next_corner(from, count)) - Int(from == next_corner(to, count))
+      }
+    }
+}
+
+spec fn has_backward(triangles: [[Size; 3]], points: [Flat]) -> Bool {
+  any triangle in triangles {
+    points.get(triangle[0]) is some(p)
+      and points.get(triangle[1]) is some(q)
+      and points.get(triangle[2]) is some(r)
+      and (q.x - p.x) * (r.y - p.y) < (q.y - p.y) * (r.x - p.x)
+  }
+}
+
 // Splits a face, given its corners as they were scanned and as they're rounded. A sound face is
 // split by its rounded outline, since that's where its triangles have to fit.
 pub fn split(scanned: [Point], rounded: [Point]) -> Split {
   require scanned.size >= 3 and rounded.size == scanned.size
+  claim if scanned.size == 3 { result == Split { triangles: [[0, 1, 2]], is_folded: false } }
+  claim if scanned.size > 3 {
+    if sound_outline(scanned, rounded) is none {
+      add_up_to_outline(result.triangles, scanned.size)
+        and result.is_folded
+          == has_backward(result.triangles, geometry.best_view(scanned).flatten(scanned))
+    } else {
+      not result.is_folded
+    }
+  }
 
   if scanned.size > 3 and sound_outline(scanned, rounded) is some(points) {
     triangles = if points.size == 4 {
@@ -30,6 +79,8 @@ pub fn split(scanned: [Point], rounded: [Point]) -> Split {
 
 // Returns a face's rounded outline, or none if the face isn't sound, as NOTES.md defines that.
 fn sound_outline(scanned: [Point], rounded: [Point]) -> List<Flat>? {
+  claim if result is some(points) { points.size == rounded.size }
+
   for view in geometry.fullest_views(scanned) {
     points = view.flatten(rounded)
     if is_simple_counterclockwise(points) and is_simple_counterclockwise(view.flatten(scanned)) {
@@ -43,6 +94,8 @@ fn sound_outline(scanned: [Point], rounded: [Point]) -> List<Flat>? {
 // Triangles with no area are returned too. Rounding may give one some area, and then it fills what
 // would be a crack beside the next face.
 fn split_as_scanned(polygon: [Point]) -> Split {
+  proved require polygon.size >= 3
+
   if polygon.size == 3 { return Split { triangles: [[0, 1, 2]], is_folded: false } }
   points = geometry.best_view(polygon).flatten(polygon)
   triangles = if points.size == 4 { split_quad(points) } else { cut_ears(points) }
@@ -53,6 +106,8 @@ fn split_as_scanned(polygon: [Point]) -> Split {
 // Chooses the diagonal whose worse triangle is rounder, since slivers are the first to collapse.
 // For a concave quad, that's the diagonal inside it.
 fn split_quad(points: [Flat]) -> List<[Size; 3]> {
+  claim add_up_to_outline(result, points.size)
+
   [a, b, c, d] = points else panic("a quad has four corners")
   if min(roundness(a, b, c), roundness(a, c, d)) >= min(roundness(a, b, d), roundness(b, c, d)) {
     [[0, 1, 2], [0, 2, 3]]
@@ -70,8 +125,28 @@ type Ring {
   by_x: List<Size>,  // This has every corner, from left to right.
   triangles: List<[Size; 3]> = [],
 }
+  claim @before.size == @points.size
+    and @after.size == @points.size
+    and @is_cut.size == @points.size
+  claim @is_cut.count(is_cut => is_cut) == @triangles.size <= @points.size - 2
+  claim @triangles.all(([a, b, c]) => max(a, max(b, c)) < @points.size)
+  claim every corner in 0..@points.size {
+    @is_cut[corner] or is_linked(corner, @before, @after, @is_cut)
+  }
+
+  // The triangles and what's left add up to the outline.
+  claim every from in 0..@points.size {
+    every to in 0..@points.size {
+      drawn(@triangles, from, to)
+          + Int(not @is_cut[from] and @after[from] == to)
+          - Int(not @is_cut[to] and @after[to] == from)
+        == Int(to == next_corner(from, @points.size)) - Int(from == next_corner(to, @points.size))
+    }
+  }
 
 fn Ring.new(points: [Flat]) -> Ring {
+  proved require points.size >= 3
+
   count = points.size
   var by_x: List<Size> = List.filled_by(count, corner => corner)
   by_x.sort_by_int(corner => points[corner].x)
@@ -85,6 +160,9 @@ fn Ring.new(points: [Flat]) -> Ring {
 }
 
 fn cut_ears(points: [Flat]) -> List<[Size; 3]> {
+  proved require points.size >= 3
+  claim add_up_to_outline(result, points.size)
+
   var ring = Ring(points)
   ring.cut_spikes(ring.corners_left())
   while not ring.is_done() {
@@ -94,18 +172,24 @@ fn cut_ears(points: [Flat]) -> List<[Size; 3]> {
 
     // An outline that crosses itself can run out of ears. The rest of it becomes a fan.
     if ring.triangles.size == cut_before {
-      for corner in ring.corners_left() {
+      left = ring.corners_left()
+      for at, corner in left {
+        invariant every later in left[at..] { not ring.is_cut[later] }
+
         if not ring.is_done() { ring.cut(corner) }
       }
     }
   }
 
+  proof last_two_cancel(ring.before, ring.after, ring.is_cut)
   take ring.triangles
 }
 
 // Cuts up a simple polygon, which never runs out of ears. Making the shorter cuts first goes down a
 // strip in a zigzag. A fan would need a flip for every pair of corners on its two sides.
 fn cut_short_ears(points: [Flat]) -> List<[Size; 3]> {
+  proved require points.size >= 3
+
   var ring = Ring(points), candidates = ring.corners_left()
   while not candidates.is_empty() {
     candidates = ring.cut_round(candidates)
@@ -121,6 +205,9 @@ fn cut_short_ears(points: [Flat]) -> List<[Size; 3]> {
 fn Ring.is_done(self) -> Bool { @triangles.size == @points.size - 2 }
 
 fn Ring.corners_left(self) -> List<Size> {
+  claim every corner in result { @is_cut.get(corner) == false }
+  claim result.all_distinct(corner => corner)
+
   var corners = List<Size>()
   for corner, is_cut in @is_cut {
     if not is_cut { corners.push(corner) }
@@ -157,6 +244,9 @@ fn Ring.cut_spikes(edit self, take suspects: List<Size>) {
 }
 
 fn Ring.cut(edit self, corner: Size) {
+  proved require @is_cut.get(corner) == false and not @is_done()
+  claim @is_cut == (old @is_cut).with_item_at(corner, true)
+
   (before, after) = (@before[corner], @after[corner])
   @triangles.push([before, corner, after])
   @after[before] = after
