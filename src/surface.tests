@@ -1,6 +1,6 @@
 import math
 import random
-import ./outlines { Xy, doubled_area, is_simple, is_tiled_by }
+import ./outlines { doubled_area, is_tiled_by, seen }
 import ./samples { five_cornered_square, leaning_ell, leaning_u, one_face, read_model, upright_ell }
 
 // Returns one face with these corners, on a grid of whole units.
@@ -57,20 +57,8 @@ test "no triangle of a leaning panel faces into the wall" {
   }
 }
 
-fn seen(points: [Point], axis: Int) -> List<Xy> {
-  points.map(point => (point[(axis + 1) % 3], point[(axis + 2) % 3]))
-}
-
-// Returns the axes along which the face is sound, by the words of NOTES.md.
 fn sound_axes(scanned: [Point], step: Step) -> List<Int> {
-  rounded = scanned.map(point => grid.snap_point(point, step))
-  areas = List.filled_by(3, axis => doubled_area(seen(scanned, axis)))
-  [0, 1, 2].filter(axis => {
-    areas.all(area => area.abs() <= areas[axis].abs())
-      and is_simple(seen(scanned, axis))
-      and is_simple(seen(rounded, axis))
-      and doubled_area(seen(rounded, axis)).sign() == areas[axis].sign()
-  })
+  outlines.sound_axes(scanned, scanned.map(point => grid.snap_point(point, step)))
 }
 
 fn surface_of(scanned: [Point], step: Step) -> Surface {
@@ -87,12 +75,11 @@ fn expect_whole(scanned: [Point], step: Step) {
   surface = surface_of(scanned, step)
   expect surface.flaws.is_empty()
   expect surface.triangles.size == scanned.size - 2
-  expect sound_axes(scanned, step).any(axis => {
-    is_tiled_by(
-      seen(surface.positions, axis),
-      corners_on_grid(surface).map(corners => seen(corners, axis)),
-    )
-  })
+  axis = sound_axes(scanned, step)[0]
+  expect is_tiled_by(
+    seen(surface.positions, axis),
+    corners_on_grid(surface).map(corners => seen(corners, axis)),
+  )
 }
 
 // A face is a few steps wide, so rounding moves its corners far, and puts many of them in line. It

@@ -1,5 +1,7 @@
 import random
-import ./outlines { Xy, doubled_area, edges, is_simple, is_tiled_by, side }
+import ./outlines {
+  Xy, doubled_area, edges, fullest_axes, is_simple, is_sound, is_tiled_by, seen, side, sound_axes,
+}
 
 // Counts how often an outline winds around a point just beside `near`, which is on no edge.
 fn winding(outline: [Xy], near: Xy) -> Int {
@@ -37,10 +39,19 @@ fn drawn_on(outline: [Xy], found: Split) -> List<List<Xy>> {
   found.triangles.map(triangle => triangle.map(corner => outline[corner]))
 }
 
-fn is_sound(outline: [Xy], rounded: [Xy]) -> Bool {
-  is_simple(outline)
-    and is_simple(rounded)
-    and doubled_area(outline).sign() == doubled_area(rounded).sign()
+fn covers_exactly(outline: [Xy], found: Split) -> Bool {
+  triangles = drawn_on(outline, found)
+  area = doubled_area(outline)
+  triangles.all(triangle => doubled_area(triangle) * area >= 0)
+    and triangles.sum(triangle => doubled_area(triangle).abs()) == area.abs()
+    and outline.all(near => {
+      triangles.count(triangle => winding(triangle, near) != 0) == winding(outline, near).abs()
+    })
+}
+
+fn faces_both_ways(outline: [Xy], found: Split) -> Bool {
+  areas = drawn_on(outline, found).map(triangle => doubled_area(triangle))
+  areas.any(area => area < 0) and areas.any(area => area > 0)
 }
 
 // Checks rule 6 of NOTES.md if the face is sound on this grid, and otherwise rule 8.
@@ -50,15 +61,8 @@ fn expect_exact_cover(outline: [Xy], step: Int, found: Split) {
   rounded = on_grid(outline, step)
   if is_sound(outline, rounded) {
     expect is_tiled_by(rounded, drawn_on(rounded, found))
-    return
-  }
-
-  triangles = drawn_on(outline, found)
-  area = doubled_area(outline)
-  expect triangles.all(triangle => doubled_area(triangle) * area >= 0)
-  expect triangles.sum(triangle => doubled_area(triangle).abs()) == area.abs()
-  for near in outline {
-    expect triangles.count(triangle => winding(triangle, near) != 0) == winding(outline, near).abs()
+  } else {
+    expect covers_exactly(outline, found)
   }
 }
 
@@ -73,6 +77,8 @@ const shapes: List<List<Xy>> = [
   [(0, 0), (9, 0), (9, 9), (0, 9), (0, 0), (3, 3), (3, 6), (6, 6), (6, 3), (3, 3)],
   // A notch whose tip touches the far side.
   [(0, 0), (8, 0), (8, 8), (5, 8), (4, 0), (3, 8), (0, 8)],
+  // Two triangles that meet at a corner. Cutting one off leaves a spike.
+  [(0, 3), (3, 3), (1, 2), (3, 2), (3, 0), (1, 2)],
 ]
 
 // Returns the shape from each of its corners, in both directions.
@@ -140,9 +146,7 @@ fn expect_covered_or_folded(outline: [Xy], wall: Wall, step: Int) {
   expect found.triangles.size == outline.size - 2
   if found.is_folded {
     // Calling every face folded mustn't pass.
-    areas = drawn_on(outline, found).map(triangle => doubled_area(triangle))
-    expect areas.any(area => area < 0) and areas.any(area => area > 0)
-    expect not is_simple(outline)
+    expect faces_both_ways(outline, found) and not is_simple(outline)
   } else {
     expect_exact_cover(outline, step, found)
   }
@@ -162,6 +166,23 @@ test "so is every outline of up to five corners on a lattice of 3 by 3" {
   for code in 0..9.pow(count) {
     outline = List.filled_by(count, at => (code / 9.pow(at) % 3, code / 9.pow(at) / 3 % 3))
     expect_covered_or_folded(outline, :floor, step)
+  }
+}
+
+// A flat face looks alike along every axis. These are warped, so the wrong axis gives a wrong
+// split.
+test "a face that isn't sound is split as it looks along the axis that shows the most" (seed: u32) {
+  var rng = random.new(seed)
+  for _ in 0..50 {
+    scanned: List<Point> =
+      List.filled_by(rng.between(4, 7), _ => [rng.below(9), rng.below(9), rng.below(9)])
+    rounded: List<Point> = scanned.map(([x, y, z]) => [x / 2, y / 2, z / 2])
+    if not sound_axes(scanned, rounded).is_empty() { continue }
+    found = split(scanned, rounded)
+    expect fullest_axes(scanned).any(axis => {
+      outline = seen(scanned, axis)
+      if found.is_folded { faces_both_ways(outline, found) } else { covers_exactly(outline, found) }
+    })
   }
 }
 
