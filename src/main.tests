@@ -53,6 +53,34 @@ test "a seam stays open even where its two sides round to the same numbers" with
   })
 }
 
+// A second face, and how many vertices each piece then has.
+const seams: List<(Text, List<Size>)> = [
+  ("f 1/1 3/1 4/1", [4]),
+  ("f 1/2 3/2 4/2", [6]),
+  ("usemtl west\nf 1/1 3/1 4/1", [3, 3]),
+]
+
+test "a seam stays open between equal `vt` lines, and between photographs" with scenarios {
+  (second_face, counts) = seams[each(0..seams.size)]
+  with_tool(() => {
+    write_file(
+      "seam.obj",
+      "v 0 0 0\nv 1 0 0\nv 1 1 0\nv 0 1 0\nvt 0 0\nvt 0 0\nf 1/1 2/1 3/1\n{second_face}",
+    )
+    expect run_command("seam.obj out").exit_code == 0
+    manifest = json.decode<documents.Manifest>(read_file("out/manifest.json") else "")
+    expect manifest.pieces.map(listing => listing.vertices) == counts
+  })
+}
+
+test "the settings have the defaults that README.md gives" with scenarios {
+  with_tool(() => {
+    expect run_command("wall.obj out").exit_code == 0
+    manifest = json.decode<documents.Manifest>(read_file("out/manifest.json") else "")
+    expect manifest.settings == Settings { max_vertices: 65_535, grid: 0.0001, spot_grid: 0.00001 }
+  })
+}
+
 test "the manifest lists each piece with its box" with scenarios {
   with_tool(() => {
     expect run_command("wall.obj out --max-vertices 4").exit_code == 0

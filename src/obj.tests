@@ -1,3 +1,4 @@
+import random
 import ./samples { read_model }
 
 const header = "v 0 0 0\nv 1 0 0\nv 0 1 0\nvt 0 0\nvt 1 0.5\n"
@@ -30,6 +31,61 @@ test "comments, colors, normals, groups and continued lines are accepted" {
   expect corner_pairs(model) == [(0, 0), (0, 1), (0, 0), (0, 1)]
   expect model.spots[0] == [500_000_000, 0]
   expect model.faces[0].line == 9
+}
+
+test "objects, smoothing groups, lines and points are dropped" {
+  statement = each("o wall", "s off", "mg 1 0.5", "l 1 2", "p 1", "vp 0.5", "maplib a", "usemap a")
+  expect read_model("{header}f 1/1 2/1 3/1\n{statement}") == read_model("{header}f 1/1 2/1 3/1")
+}
+
+// The proofs begin with a Model, so this checks all of one. Numbers often repeat, since two lines
+// with the same numbers have to stay apart.
+test "a model reads back as it was written, however its statements are mixed" (seed: u32) {
+  var rng = random.new(seed), model = Model {}, text = "", name: Text = ""
+  for line in 1..=60 {
+    (x, y, z) = (rng.between(-1, 1), rng.below(2), rng.below(2))
+    kind = if line <= 2 { line - 1 } else if line == 60 { 3 } else { rng.below(4) }
+    if kind == 0 {
+      text.add("v {x}e-9 {y}e-9 {z}e-9\n")
+      model.positions.push([x, y, z])
+    } else if kind == 1 {
+      text.add("vt {x}e-9 {y}e-9\n")
+      model.spots.push([x, y])
+    } else if kind == 2 {
+      name = "wall {x}"
+      text.add("usemtl {name}\n")
+      model.photographs.push_unique(name)
+    } else {
+      text.add("f")
+      start = model.corners.size
+      for _ in 0..rng.between(3, 6) {
+        (position, spot) = (rng.below(model.positions.size), rng.below(model.spots.size))
+        text.add(" {either_way(position, model.positions.size, edit rng)}")
+        text.add("/{either_way(spot, model.spots.size, edit rng)}")
+        model.corners.push(Corner { position: u32(position), spot: u32(spot) })
+      }
+
+      text.add("\n")
+      model.photographs.push_unique(name)
+      photograph = u32(model.photographs.find(name) else panic("it was just added"))
+      model.faces.push(Face { start, end: model.corners.size, photograph, line })
+    }
+  }
+
+  expect read_model(text) == model
+}
+
+// Returns an index as OBJ writes it, counted from the start or from the end.
+fn either_way(index: Int, count: Int, edit rng: random.Rng) -> Int {
+  if rng.below(2) == 0 { index + 1 } else { index - count }
+}
+
+test "a photograph's name that isn't UTF-8 is refused, since mending it could join two photographs" {
+  var reader = Reader.new()
+  expect reader.add_line(concat(["usemtl wall", [0xe9]])) fails Invalid {
+    line: 1,
+    problem: :bad_photograph,
+  }
 }
 
 const mistakes: List<(Text, Problem)> = [
