@@ -37,3 +37,8 @@ test "a piece is on one photograph" {
   grown = pieces(surface_of("usemtl a\n{wall(2, 2)}usemtl b\n{wall(2, 2, left: 2)}"), 99)
   expect grown.map(piece => piece.photograph) == [0, 1]
 }
+
+test "a piece takes in a triangle that it shares a vertex with, however far that reaches" {
+  text = "v 0 0 0\nv 1 0 0\nv 0 1 0\nv 900 0 0\nv 900 900 0\nvt 0 0\nf 1/1 2/1 3/1\nf 2/1 4/1 5/1"
+  expect pieces(surface_of(text), 9).size == 1
+}

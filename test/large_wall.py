@@ -99,6 +99,10 @@ listings = load("manifest.json")["pieces"]
 for number, listing in enumerate(listings):
     piece = load(listing["file"])
     assert listing["vertices"] == len(piece["vertices"]) <= LIMIT
+    assert listing["triangles"] == len(piece["triangles"]) > 0
+    assert listing["photograph"] == piece["photograph"]
+    axes = list(zip(*piece["vertices"]))[:3]
+    assert listing["low"] == list(map(min, axes)) and listing["high"] == list(map(max, axes))
     corners = [corner_of_spot[u, v] for _, _, _, u, v in piece["vertices"]]
     assert len(set(corners)) == len(corners)
     for vertex, corner in zip(piece["vertices"], corners):
@@ -110,6 +114,9 @@ for number, listing in enumerate(listings):
         area = doubled_area([piece["vertices"][at] for at in (a, b, c)])
         assert area >= 0
         areas[face] += area
+
+summaries = ["manifest.json", "notes.json", "report.json"]
+assert sorted(os.listdir("out")) == sorted([listing["file"] for listing in listings] + summaries)
 
 report = load("report.json")
 assert report["collapsed"] and report["partly_collapsed"] and not report["folded"]
