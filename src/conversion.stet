@@ -124,7 +124,6 @@ proof fn follow_face(
   require report.lists_flaws(findings, rounded.flaws)
   claim accounts_for(pieces, findings, split, model, face, rounded.positions)
 
-  permutation_filter(all_sources(pieces), rounded.triangles, triangle => triangle.face == face)
   report.tells_of_each(
     findings,
     rounded.flaws,

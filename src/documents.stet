@@ -128,9 +128,10 @@ fn box_around(points: [Point]) -> ([Int; 3], [Int; 3]) {
 
   var low = [Int.max_value(); 3], high = [Int.min_value(); 3]
   for at, [x, y, z] in points {
+    // The box so far is right along each axis.
     invariant spans(points[..at], 0, low[0], high[0])
-    invariant spans(points[..at], 1, low[1], high[1])
-    invariant spans(points[..at], 2, low[2], high[2])
+      and spans(points[..at], 1, low[1], high[1])
+      and spans(points[..at], 2, low[2], high[2])
 
     low = [min(low[0], x), min(low[1], y), min(low[2], z)]
     high = [max(high[0], x), max(high[1], y), max(high[2], z)]

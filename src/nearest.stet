@@ -168,7 +168,6 @@ fn Tree.open(self, at: Size, from: Place, edit queue: Heap<Candidate>) {
   }
 
   node = @nodes[at]
-  prove is_divided(@nodes, at)
   if node.halves is some((lower, upper)) {
     for half in [lower, upper] {
       inner = @nodes[half]
@@ -178,7 +177,6 @@ fn Tree.open(self, at: Size, from: Place, edit queue: Heap<Candidate>) {
     }
   } else {
     for slot in node.start..node.end {
-      invariant every candidate in queue.items() { @is_valid(candidate) }
       invariant every other: Size {
         holders(queue.items(), @nodes, other)
           <= holders((old queue).items(), @nodes, other) + Int(node.start <= other < slot)

@@ -62,10 +62,5 @@ proof fn one_fewer_left(items: [Item], is_taken: [Bool], slot: Int) {
   )
 
   last = items.size - 1
-  if slot < last {
-    one_fewer_left(items[..last], is_taken[..last], slot)
-    prove is_taken.with_item_at(slot, true)[..last] == is_taken[..last].with_item_at(slot, true)
-  } else {
-    prove is_taken.with_item_at(slot, true)[..last] == is_taken[..last]
-  }
+  if slot < last { one_fewer_left(items[..last], is_taken[..last], slot) }
 }

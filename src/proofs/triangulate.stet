@@ -32,9 +32,4 @@ proof fn no_three_left(is_cut: [Bool], a: Int, b: Int, c: Int) {
   require is_cut.count(is_gone => is_gone) == is_cut.size - 2
   require is_cut.get(a) == false, is_cut.get(b) == false, is_cut.get(c) == false
   claim a == b or b == c or c == a
-
-  count_range(
-    is_cut.with_item_at(a, true).with_item_at(b, true).with_item_at(c, true),
-    is_gone => is_gone,
-  )
 }
