@@ -45,26 +45,45 @@ Every file is JSON. Pieces, triangles and vertices count from 0, and faces and l
 | report.json | Totals, and the faces that `collapsed` (no triangle has any area on the grid), `partly_collapsed` or were `folded` (see NOTES.md). Each has its `face`, `line`, `triangles` and how many are `surviving`. |
 
 ## What's proved, and what's tested
-Proved, about the records that are then written as JSON:
+The proofs begin with the model and the notes as they were read, and end with the records that are
+then written as JSON. src/conversion.stet joins them up. They cover any run that finishes.
+
+Proved:
 - No piece has more vertices than the limit.
 - Each position and spot goes to the nearest grid line, and each corner of a piece's triangles gets
   those very numbers. So a position that pieces share is the same in each.
 - Two corners share a vertex only if they name the same position and the same spot, on the same
   photograph.
-- A note lists every triangle in the pieces that's marked as coming from one of its faces, and no
-  other. Marking each triangle with its face is only tested.
-- Every triangle that's kept has some area on the grid.
+- Each triangle that a face is cut into survives if it has area on the grid. It's then in exactly
+  one piece, with that face's own corners and photograph. The pieces have no other triangles.
+- A note lists each surviving triangle of its faces once, and no other. Its `collapsed_faces` are
+  just those of its faces that have none.
+- The report lists a face as collapsed just if none of its triangles survives, and as partly
+  collapsed just if some do, but fewer than its corners less two. It lists it as folded just if the
+  cutting found it so. No list has a face twice, and the lines, counts and totals are right.
+- The manifest has each piece's photograph and counts, and the smallest box around its vertices.
+- A face that's found not to be sound is cut into two triangles fewer than it has corners, whose edges
+  add up to its outline. It's folded just if one of them faces backward in the chosen view, so
+  otherwise they cover it exactly. A face that's found to be sound is never folded. Finding which faces
+  are sound, and choosing the view, are only tested.
+- The output is written only by one call of the library's all-or-nothing save, which is told to
+  replace nothing. What that call then does is only tested.
 
 Only tested:
-- Reading the model and the notes, and writing the JSON.
+- Reading the model and the notes, and writing each record as JSON under the right name.
+- That the cutting is given a face's own positions, as scanned and as rounded.
 - That a sound face keeps all its triangles, which face its way and cover its rounded outline exactly,
   and that it isn't reported.
 - That a sound face gets no hairlines where there's room.
-- That any other face's triangles cover it as it was scanned, unless it's reported as folded.
-- That each triangle with area lands in exactly one piece.
-- That the report and each note's `collapsed_faces` list the right faces.
-- That pieces are compact and well filled.
+- That a face which only touches itself, such as a wall with a niche, isn't called folded. This is
+  tried on a few shapes.
+- That pieces are compact and well filled, and that none is empty or has a spare vertex.
+- That any model converts without a crash or an endless loop.
 - That the output is whole or absent after a kill, a power cut or a failing disk, and replaces nothing.
+
+Checked on every run: that indices and sums are in range, that a triangle joins a piece on its own
+photograph, and that a sound face doesn't run out of ears to cut. If a check failed, the program would
+stop without saving.
 
 test/large_wall.py checks the built program's output for a wall of 160,000 faces, by its own arithmetic.
 test/large_face.py does the same for single faces of 100,000 corners.
