@@ -162,6 +162,16 @@ test "faces that aren't sound are reported" with scenarios {
   })
 }
 
+test "a panel with two corners swapped is reported, even if the wall isn't quite flat"
+    with scenarios {
+  with_tool(() => {
+    write_file("tie.obj", one_face(["0 0 0", "1 0.001 0", "0 0.001 1", "1 0 1"]))
+    expect run_command("tie.obj out") == CommandResult {
+      stdout: "1 face became 2 triangles in 1 piece: 0 collapsed, 0 partly collapsed, 1 folded\n",
+    }
+  })
+}
+
 test "a grid that's too coarse for anything gives a report and no pieces" with scenarios {
   with_tool(() => {
     expect run_command("wall.obj out --grid 100") == CommandResult {
