@@ -188,6 +188,26 @@ test "a face that isn't sound is split as it looks along the axis that shows the
 
 expect split_on([(0, 0), (2, 2), (2, 0), (0, 2)], :floor, 1).is_folded
 
+// The lattice is small, so that the loops of an outline often have just the same area. No axis is
+// chosen here: the face is judged from in front of its wall, as a person would.
+test "a face with loops that run both ways is folded, whatever its wall's relief" (seed: u32) {
+  var rng = random.new(seed)
+  for _ in 0..100 {
+    outline = List.filled_by(rng.between(4, 8), _ => (4 * rng.below(3), 4 * rng.below(3)))
+    windings = List.filled_by(64, at => winding(outline, (at % 8, at / 8)))
+    if not (windings.any(turns => turns < 0) and windings.any(turns => turns > 0)) { continue }
+    depth_axis = rng.below(3)
+    face: List<Point> = outline.map(((x, y)) => {
+      var point: Point = [rng.below(9); 3]
+      point[(depth_axis + 1) % 3] = 1000 * x
+      point[(depth_axis + 2) % 3] = 1000 * y
+      point
+    })
+
+    expect split(face, face).is_folded
+  }
+}
+
 test "a quad is split so as to avoid a sliver" {
   found = split_on([(0, 0), (50, -1), (100, 0), (50, 150)], :floor, each(1, 1000))
   expect found.triangles == [[0, 1, 3], [1, 2, 3]]
