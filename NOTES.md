@@ -34,6 +34,9 @@
 - A face that isn't sound is split before it's rounded, as it looks along the axis that shows the
   most of it. Rounding can then turn over a sliver that's about a step wide. That triangle is kept,
   and isn't reported.
+- How much an axis shows of a face is its net area there, in which loops that run opposite ways cancel.
+  But a bow tie isn't seen edge on for that: another axis is used if, counting both loops, it clearly
+  shows over twice as much as a string around the corners would hold along the first.
 - A face that can't be split without a triangle facing backward, as when its outline crosses itself,
   is still converted, and is reported as `folded`.
 - A piece is on one photograph. It may hold nearby parts that don't touch, but not distant ones.

@@ -1,5 +1,6 @@
-// Exact tests on points. The only floats here rank choices that are all valid.
+// Exact tests on points. The only floats here rank choices, or leave a margin for their errors.
 import ./grid { Coordinate, Point }
+import ./silhouette
 
 pub data Flat is Ordered { x: Coordinate, y: Coordinate }
 
@@ -71,6 +72,16 @@ fn area_along(axis: Axis, polygon: [Point]) -> Area {
   Area { amount: if is_clockwise { carried(-sum.0, -sum.1) } else { sum }, is_clockwise }
 }
 
+// Is at least twice the area that the polygon covers.
+fn fan_along(axis: Axis, polygon: [Point]) -> F64 {
+  var fan = 0.0
+  for at in 2..polygon.size {
+    fan += F64(turn_along(axis, polygon[0], polygon[at - 1], polygon[at])).abs()
+  }
+
+  fan
+}
+
 // Is 0 only if the corners all look as if they're on one line.
 fn spread_along(axis: Axis, polygon: [Point]) -> F64 {
   second = polygon.first_where(point => point != polygon[0]) else return 0.0
@@ -92,14 +103,34 @@ pub fn fullest_views(polygon: [Point]) -> List<View> {
   var views = List<View>()
   for axis in 0..3 {
     if areas.all(area => area.amount <= areas[axis].amount) {
-      views.push(View { axis, is_from_behind: areas[axis].is_clockwise })
+      chosen = far_fuller_axis(axis, areas[axis], polygon) else axis
+      views.push(View { axis: chosen, is_from_behind: areas[chosen].is_clockwise })
     }
   }
 
   views
 }
 
-// A bow tie or a bent spike can have no net area along any axis, and still mustn't be seen edge on.
+// A bow tie's loops cancel, so its wall's relief can have more `area`, though that's seen edge on.
+// Returns another axis only where there's no doubt, since the face can't be sound along it: it has
+// to show over twice as much as a string around the corners would hold along this one.
+fn far_fuller_axis(axis: Axis, area: Area, polygon: [Point]) -> Axis? {
+  var fullest: Axis? = none
+  var most = 2.0 * (F64(area.amount.0) * F64(2).powi(64) + F64(area.amount.1))
+  for other in 0..3 {
+    if other == axis or fan_along(other, polygon) <= most { continue }  // Most faces stop here.
+    shown = silhouette.covered_at_least(polygon.map(point => seen_along(other, point)))
+    if shown > most
+        and shown > 2.0 * silhouette.hull(polygon.map(point => seen_along(axis, point))) {
+      fullest = other
+      most = shown
+    }
+  }
+
+  fullest
+}
+
+// A bent spike has no area along any axis, and still mustn't be seen edge on.
 pub fn best_view(polygon: [Point]) -> View {
   fullest_views(polygon).max_by(view => spread_along(view.axis, polygon))
     else panic("some axis shows the most")

@@ -56,3 +56,52 @@ pub fn is_sound(scanned: [Xy], rounded: [Xy]) -> Bool {
 pub fn sound_axes(scanned: [Point], rounded: [Point]) -> List<Int> {
   fullest_axes(scanned).filter(axis => is_sound(seen(scanned, axis), seen(rounded, axis)))
 }
+
+// Returns twice the area inside an outline, where loops count whichever way they run. Between two
+// corners or crossings, the length that's inside changes evenly, so it's measured halfway.
+pub fn doubled_cover(outline: [Xy]) -> F64 {
+  sides = edges(outline)
+  var xs = outline.map(((x, _)) => F64(x)), area = 0.0
+  for (a, b) in sides {
+    for (c, d) in sides.filter(((c, d)) => separates(c, d, a, b)) {
+      xs.push(F64(a.0) + F64(b.0 - a.0) * F64(side(c, d, a)) / F64(side(c, d, a) - side(c, d, b)))
+    }
+  }
+
+  xs.sort_by(x => x)
+  for at in 1..xs.size {
+    x = (xs[at - 1] + xs[at]) / 2.0
+    met = sides
+      .filter(((a, b)) => (F64(a.0) < x) != (F64(b.0) < x))
+      .map(
+        ((a, b)) => (
+          F64(a.1) + F64(b.1 - a.1) * (x - F64(a.0)) / F64(b.0 - a.0),
+          (b.0 - a.0).sign(),
+        )
+      )
+      .sorted_by(((y, _)) => y)
+    for above in 1..met.size {
+      turns = met[..above].sum(((_, way)) => way).abs()
+      area += 2.0 * F64(turns) * (met[above].0 - met[above - 1].0) * (xs[at] - xs[at - 1])
+    }
+  }
+
+  area
+}
+
+// Returns twice the area of the convex hull, whose edges have no corner to their right or beyond
+// their ends.
+pub fn doubled_hull(outline: [Xy]) -> Int {
+  corners = Set.of(outline).keys()
+  corners.sum(a => {
+    corners
+      .filter(b => a != b and corners.all(c => side(a, b, c) > 0 or touches(a, b, c)))
+      .sum(b => side((0, 0), a, b))
+  })
+}
+
+// Returns the axes that show so much more of the face that this one may be passed over.
+pub fn far_fuller_axes(points: [Point], axis: Int) -> List<Int> {
+  hull = F64(doubled_hull(seen(points, axis)))
+  [0, 1, 2].filter(other => other != axis and doubled_cover(seen(points, other)) > 2.0 * hull)
+}

@@ -59,6 +59,7 @@ test "no triangle of a leaning panel faces into the wall" {
 
 fn sound_axes(scanned: [Point], step: Step) -> List<Int> {
   outlines.sound_axes(scanned, scanned.map(point => grid.snap_point(point, step)))
+    .filter(axis => outlines.far_fuller_axes(scanned, axis).is_empty())
 }
 
 fn surface_of(scanned: [Point], step: Step) -> Surface {
@@ -104,6 +105,23 @@ test "any sound face comes through whole" (seed: u32, is_warped: Bool) {
       face = grown
     }
   }
+}
+
+// Along x it's a simple sliver, with the most net area. Along y it's far larger, and crosses
+// itself.
+test "a tangled face is flagged, even if it looks sound when it's seen edge on" {
+  face: List<Point> = [
+    [60, 8, 14],
+    [-10, -17, -44],
+    [-62, -24, -58],
+    [-46, -34, -68],
+    [-42, -21, -78],
+    [18, 50, 66],
+    [-20, 42, 50],
+    [-64, 6, -16],
+    [28, 24, 38],
+  ]
+  expect surface_of(face, 0.00000001).flaws.map(found => found.is_folded) == [true]
 }
 
 test "a vast, thin L comes through whole" {

@@ -1,6 +1,7 @@
 import random
 import ./outlines {
-  Xy, doubled_area, edges, fullest_axes, is_simple, is_sound, is_tiled_by, seen, side, sound_axes,
+  Xy, doubled_area, edges, far_fuller_axes, fullest_axes, is_simple, is_sound, is_tiled_by, seen,
+  side, sound_axes,
 }
 
 // Counts how often an outline winds around a point just beside `near`, which is on no edge.
@@ -179,7 +180,8 @@ test "a face that isn't sound is split as it looks along the axis that shows the
     rounded: List<Point> = scanned.map(([x, y, z]) => [x / 2, y / 2, z / 2])
     if not sound_axes(scanned, rounded).is_empty() { continue }
     found = split(scanned, rounded)
-    expect fullest_axes(scanned).any(axis => {
+    axes = fullest_axes(scanned).flat_map(axis => far_fuller_axes(scanned, axis) + [axis])
+    expect axes.any(axis => {
       outline = seen(scanned, axis)
       if found.is_folded { faces_both_ways(outline, found) } else { covers_exactly(outline, found) }
     })
