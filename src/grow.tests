@@ -42,3 +42,8 @@ test "a piece takes in a triangle that it shares a vertex with, however far that
   text = "v 0 0 0\nv 1 0 0\nv 0 1 0\nv 900 0 0\nv 900 900 0\nvt 0 0\nf 1/1 2/1 3/1\nf 2/1 4/1 5/1"
   expect pieces(surface_of(text), 9).size == 1
 }
+
+test "crossing one gap doesn't lead a piece across ever wider ones" {
+  surface = surface_of([0, 100, 3000, 90_000].map(left => wall(4, 4, left)).join(""))
+  expect pieces(surface, 65_535).map(piece => extent(surface, piece, 0)) == [104, 4, 4]
+}
