@@ -1,3 +1,4 @@
+import random
 import ./samples { read_model, wall }
 
 fn surface_of(text: Str) -> Surface { Surface.of(read_model(text), 1, 0.001) }
@@ -46,4 +47,27 @@ test "a piece takes in a triangle that it shares a vertex with, however far that
 test "crossing one gap doesn't lead a piece across ever wider ones" {
   surface = surface_of([0, 100, 3000, 90_000].map(left => wall(4, 4, left)).join(""))
   expect pieces(surface, 65_535).map(piece => extent(surface, piece, 0)) == [104, 4, 4]
+}
+
+// A full piece of unit squares is about `side` wide. The gaps are of every size, in any order.
+test "a piece crosses the narrow gaps, and none that's far wider than a full piece" (seed: u32) {
+  var rng = random.new(seed), text = "", left = 0, gaps = List<Int>()
+  side = 3 + rng.below(2.pow(rng.below(9)))
+  for _ in 0..rng.between(2, 8) {
+    (columns, gap) = (rng.between(1, 6), 1 + rng.below(4.pow(rng.below(9))))
+    text.add(wall(columns, rng.between(1, 6), left))
+    left += columns + gap
+    gaps.push(gap)
+  }
+
+  surface = surface_of(text)
+  grown = pieces(surface, side * side)
+  for piece in grown {
+    xs = piece.vertices.map(vertex => surface.positions[vertex.position][0]).sorted()
+    for at in 1..xs.size { expect xs[at] - xs[at - 1] <= 2 * side + 12 }
+  }
+
+  if surface.positions.size <= side * side and gaps[..gaps.size - 1].all(gap => gap <= side / 2) {
+    expect grown.size == 1
+  }
 }
