@@ -39,6 +39,7 @@
   shows over twice as much as a string around the corners would hold along the first.
 - A face that can't be split without a triangle facing backward, as when its outline crosses itself,
   is still converted, and is reported as `folded`.
-- A piece is on one photograph. It may hold nearby parts that don't touch, but not distant ones.
+- A piece is on one photograph. It may hold nearby parts that don't touch, but not distant ones: it
+  crosses a gap about as wide as a full piece of its triangles would be, and no wider.
 - A note that names a face which doesn't exist is refused. One whose faces all collapsed is kept, with
   a warning. Collapsed faces don't change the exit code, even if nothing is left.

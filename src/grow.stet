@@ -81,7 +81,7 @@ fn grow(surface: Surface, limit: VertexLimit, seed: Item, edit unplaced: Tree) -
   }
 
   first = surface.triangles[seed.id]
-  var builder = Builder(limit, first.photograph), radius = width(surface, first)
+  var builder = Builder(limit, first.photograph), radius = 0, total_width = 0.0
   unplaced.take_nearest(seed.place, (id, distance) => {
     invariant every triangle: Triangle {
       builder.piece.sources().count_of(triangle) + copies(triangle, unplaced.left(), surface)
@@ -89,22 +89,24 @@ fn grow(surface: Surface, limit: VertexLimit, seed: Item, edit unplaced: Tree) -
     }
 
     triangle = surface.triangles[id]
-    if is_too_far(builder.piece, radius, distance) and not builder.touches(triangle) {
+    if is_too_wide(distance - radius, builder.piece, total_width)
+        and not builder.touches(triangle) {
       return false
     }
 
-    radius = max(radius, distance)
+    radius = distance
+    total_width += F64(width(surface, triangle))
     builder.add(triangle)
   })
 
   builder.finish()
 }
 
-// A piece may cross a gap, but only as far as twice the radius that it would have if the wall went
-// on until it was full. That gathers flakes and scraps, and leaves a distant wall alone.
-fn is_too_far(piece: Piece, radius: Int, distance: Int) -> Bool {
-  not piece.vertices.is_empty()
-    and F64(distance) > 2.0 * F64(radius) * (F64(piece.limit) / F64(piece.vertices.size)).sqrt()
+// A piece may cross a gap as wide as a full piece of its triangles would be. That gathers flakes
+// and scraps, and leaves a distant wall alone. The piece's own size won't do as the measure, since
+// each gap would then allow a wider one.
+fn is_too_wide(gap: Int, piece: Piece, total_width: F64) -> Bool {
+  F64(gap) * F64(piece.triangles.size) > total_width * F64(piece.limit).sqrt()
 }
 
 // Counts the items that stand for this triangle. A face that doubles back can have one twice.
