@@ -80,6 +80,8 @@ const shapes: List<List<Xy>> = [
   [(0, 0), (8, 0), (8, 8), (5, 8), (4, 0), (3, 8), (0, 8)],
   // Two triangles that meet at a corner. Cutting one off leaves a spike.
   [(0, 3), (3, 3), (1, 2), (3, 2), (3, 0), (1, 2)],
+  // Two triangles that are joined by a bent bridge, which has nothing inside its bend.
+  [(2, 1), (2, 2), (1, 1), (1, 2), (2, 2), (2, 1), (3, 1), (3, 0), (2, 0), (3, 1)],
 ]
 
 // Returns the shape from each of its corners, in both directions.
