@@ -122,6 +122,26 @@ test "any simple polygon is covered exactly, with no empty triangle" (seed: u32,
   }
 }
 
+// An outline only touches itself if moving its corners by a hair would make it simple. So each one
+// here is grown as a simple outline whose corners are a hair off a tiny lattice.
+test "any face that only touches itself is covered exactly, and isn't folded" (
+  seed: u32,
+  wall: Wall,
+) {
+  var rng = random.new(seed), loose: List<Xy> = [(0, 0), (100_000, 0), (0, 100_000)]
+  width = rng.between(3, 5)
+  for _ in 0..300 {
+    var grown = copy loose
+    corner = (rng.below(width) * 100_000 + rng.below(9), rng.below(width) * 100_000 + rng.below(9))
+    grown.insert(rng.below(loose.size), corner)
+    if loose.size > rng.between(6, 30) { _ = grown.remove(rng.below(grown.size)) }
+    if not is_simple(grown) { continue }
+    loose = grown
+    outline = on_grid(loose, 100_000)
+    expect_exact_cover(outline, 1, split_on(outline, wall, 1))
+  }
+}
+
 fn is_in_circle(a: Xy, b: Xy, c: Xy, point: Xy) -> Bool {
   sum = [(a, b, c), (b, c, a), (c, a, b)].sum(((first, second, third)) => {
     ((first.0 - point.0).pow(2) + (first.1 - point.1).pow(2)) * side(point, second, third)
