@@ -261,15 +261,34 @@ fn Ring.is_ear(self, corner: Size) -> Bool {
   (left, right) = (min(a.x, min(b.x, c.x)), max(a.x, max(b.x, c.x)))
   (bottom, top) = (min(a.y, min(b.y, c.y)), max(a.y, max(b.y, c.y)))
   start = @by_x.partition_point(other => @points[other].x < left)
+  var is_retraced = false
   for other in @by_x[start..] {
     point = @points[other]
     if point.x > right { break }
-    if bottom <= point.y <= top and not @is_cut[other] and @intrudes(other, a, b, c) {
-      return false
-    }
+    if not (bottom <= point.y <= top) or @is_cut[other] { continue }
+    if @intrudes(other, a, b, c) { return false }
+    if @retraces(other, a, b, c) { is_retraced = true }
   }
 
-  true
+  not is_retraced or @winding_beside(corner) > 0
+}
+
+// True if the outline at `corner` runs back along both sides of the ear a, b, c. That's the bend of
+// a bridge, and nothing nearby tells whether it runs through the face or through empty space.
+fn Ring.retraces(self, corner: Size, a: Flat, b: Flat, c: Flat) -> Bool {
+  @points[corner] == b
+    and is_spike(@points[@before[corner]], b, c)
+    and is_spike(a, b, @points[@after[corner]])
+}
+
+// Counts how often what's left winds around a point just left of the edge that leaves `corner`.
+fn Ring.winding_beside(self, corner: Size) -> Int {
+  (start, end) = (@points[corner], @points[@after[corner]])
+  @corners_left().sum(other => {
+    (from, to) = (@points[other], @points[@after[other]])
+    crossing = Int(turn(start, end, to) > 0) - Int(turn(start, end, from) > 0)
+    if turn(from, to, start).sign() == crossing { crossing } else { 0 }
+  })
 }
 
 // True if the outline at `corner` reaches into the ear a, b, c, or touches the cut from c to a.
