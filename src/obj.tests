@@ -38,6 +38,17 @@ test "objects, smoothing groups, lines and points are dropped" {
   expect read_model("{header}f 1/1 2/1 3/1\n{statement}") == read_model("{header}f 1/1 2/1 3/1")
 }
 
+test "a line that ends in a bare CR doesn't swallow the next one" {
+  statement = each("# door", "g door", "usemtl door")
+  expect read_model("{header}f 1/1 2/1 3/1\n{statement}\rf 3/1 2/1 1/1\n").faces.size == 2
+}
+
+test "a photograph's name keeps its # on a continued line" {
+  face = "f 1/1 2/1 3/1\n"
+  expect read_model("{header}usemtl \\\nWall #1\n{face}usemtl \\\nWall #2\n{face}").photographs
+    == ["Wall #1", "Wall #2"]
+}
+
 // The proofs begin with a Model, so this checks all of one. Numbers often repeat, since two lines
 // with the same numbers have to stay apart.
 test "a model reads back as it was written, however its statements are mixed" (seed: u32) {
