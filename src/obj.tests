@@ -86,6 +86,43 @@ test "a model reads back as it was written, however its statements are mixed" (s
   expect read_model(text) == model
 }
 
+const statements: List<List<Text>> = [
+  ["v", "1", "2", "3"],
+  ["vt", "0.5", "1"],
+  ["f", "-1/-1", "1/1", "2/2"],
+  ["g", "door"],
+  ["usemtl", "Wall #1"],
+  ["usemtl", "Wall #2"],
+]
+
+const line_endings: List<Text> = ["\n", "\r\n", "\r", "\r\r\n"]
+
+test "line endings, comments and continued lines don't change a model" (seed: u32) {
+  var rng = random.new(seed), plain: Text = header, text: Text = header
+  var line = 6, face_lines = List<Int>()
+  for left in reverse 0..20 {
+    words = statements[if left == 0 { 2 } else { rng.below(statements.size) }]
+    plain.add("{words.join(" ")}\n")
+    if words[0] == "f" { face_lines.push(line) }
+    for word in words {
+      if rng.below(4) == 0 {
+        text.add(" \\{line_endings[rng.below(4)]}")
+        line += 1
+      }
+
+      text.add(" {word}")
+    }
+
+    if words[0] != "usemtl" and rng.below(2) == 0 { text.add(" # in C:\\scans\\") }
+    text.add(line_endings[rng.below(4)])
+    line += 1
+  }
+
+  var expected = read_model(plain)
+  for at, face_line in face_lines { expected.faces[at].line = face_line }
+  expect read_model(text) == expected
+}
+
 // Returns an index as OBJ writes it, counted from the start or from the end.
 fn either_way(index: Int, count: Int, edit rng: random.Rng) -> Int {
   if rng.below(2) == 0 { index + 1 } else { index - count }
