@@ -24,6 +24,8 @@
   A model that repeats its `vt` lines for every face therefore gets no shared vertices.
 - A corner with no spot is refused, and so is one that names a `v` or `vt` from later in the file.
 - A photograph is known by its `usemtl` name, which is "" before the first. Material files aren't read.
+- A line ends with LF, CR LF or CR. One whose statement ends in `\` goes on to the next, even if that's
+  the end of a name. A `usemtl` name may contain `#`, so it can't be followed by a comment.
 - Normals, colors, groups, lines and points are dropped. Any other unknown statement is refused, and
   so is a model with no faces.
 - Coordinates must be within ±4e9, and are read to a billionth. A step has at most 8 decimal places.

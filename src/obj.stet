@@ -34,10 +34,15 @@ pub type Reader {
 
 pub fn Reader.new() -> Reader { Reader {} }
 
-pub fn Reader.add_line(edit self, line: [u8]) {
+// Takes the text up to an LF. A bare CR ends a line too, or a comment could swallow a face.
+pub fn Reader.add_line(edit self, text: [u8]) {
+  for line in text.trim_end().split('\r') { @add_one_line(line) }
+}
+
+fn Reader.add_one_line(edit self, line: [u8]) {
   @lines_read += 1
   if @continued.is_empty() { @statement_line = @lines_read }
-  text = without_comment(line.trim())
+  text = without_comment(line.trim(), @continued)
   if text.strip_suffix("\\") is some(start) {
     @continued.extend(start)
     @continued.push(' ')
@@ -56,9 +61,12 @@ pub fn Reader.finish(take self) -> Model {
   take @model
 }
 
-// Exporters write names such as "Material #25", so a `usemtl` line has no comment.
-fn without_comment(line: [u8]) -> [u8] {
-  if line.starts_with("usemtl") { line } else { line.cut('#').0.trim_end() }
+// Exporters write names such as "Material #25", so a `usemtl` statement has no comment.
+fn without_comment(line: [u8], earlier: [u8]) -> [u8] {
+  from line
+
+  is_name = (earlier.words().first() else line).starts_with("usemtl")
+  if is_name { line } else { line.cut('#').0.trim_end() }
 }
 
 fn Reader.invalid(self, problem: Problem) -> Invalid { Invalid { line: @statement_line, problem } }
