@@ -86,4 +86,4 @@ photograph, and that a sound face doesn't run out of ears to cut. If a check fai
 stop without saving.
 
 test/large_wall.py checks the built program's output for a wall of 160,000 faces, by its own arithmetic.
-test/large_face.py does the same for single faces of 100,000 corners.
+test/large_face.py does the same for single faces of 300,000 corners.

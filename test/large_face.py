@@ -1,11 +1,11 @@
 #!/usr/bin/env python3
-"""Converts single sound faces of 100,000 corners, and checks that each comes through whole."""
+"""Converts single sound faces of 300,000 corners, and checks that each comes through whole."""
 import json
 import math
 import os
 import subprocess
 
-HALF = 50_000
+HALF = 150_000
 
 
 def turned(outline, angle):
@@ -17,17 +17,20 @@ strip = [(n / 100, 0) for n in range(HALF)] + [(n / 100, 1) for n in reversed(ra
 arc = [(math.cos(3 * n / HALF), math.sin(3 * n / HALF)) for n in range(HALF)]
 arch = [(100 * x, 100 * y) for x, y in arc] + [(80 * x, 80 * y) for x, y in reversed(arc)]
 
-for name, outline in [("strip", strip), ("turned", turned(strip, 0.4)), ("arch", arch)]:
+faces = {"strip": strip, "turned": turned(strip, 0.4), "arch": arch}
+faces["upright"] = turned(strip, math.pi / 2)
+
+for name, outline in faces.items():
     count = len(outline)
     with open(f"{name}.obj", "w") as file:
         file.writelines(f"v {x:.6f} {y:.6f} 0\nvt {n}e-5 0\n" for n, (x, y) in enumerate(outline))
         file.write("f " + " ".join(f"{n}/{n}" for n in range(1, count + 1)) + "\n")
 
-    # Each takes under a second, and over a minute if the work grows with the square of the corners.
+    # Each takes about a second, and a minute or more if the work grows with the square of the corners.
     command = [os.environ["PROGRAM"], f"{name}.obj", name, "--max-vertices", str(count)]
     run = subprocess.run(command, check=True, capture_output=True, text=True, timeout=30)
     assert run.stdout == (
-        "1 face became 99,998 triangles in 1 piece: 0 collapsed, 0 partly collapsed, 0 folded\n"
+        "1 face became 299,998 triangles in 1 piece: 0 collapsed, 0 partly collapsed, 0 folded\n"
     )
 
     with open(f"{name}/piece-00000.json") as file:
