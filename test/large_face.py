@@ -1,5 +1,5 @@
 #!/usr/bin/env python3
-"""Converts single sound faces of 300,000 corners, and checks that each comes through whole."""
+"""Converts single faces of 300,000 corners in good time, and checks that the sound ones are whole."""
 import json
 import math
 import os
@@ -16,20 +16,32 @@ def turned(outline, angle):
 strip = [(n / 100, 0) for n in range(HALF)] + [(n / 100, 1) for n in reversed(range(HALF))]
 arc = [(math.cos(3 * n / HALF), math.sin(3 * n / HALF)) for n in range(HALF)]
 arch = [(100 * x, 100 * y) for x, y in arc] + [(80 * x, 80 * y) for x, y in reversed(arc)]
+wedge = [(n / 100, 0) for n in range(2 * HALF - 1)] + [(5, 5)]
 
-faces = {"strip": strip, "turned": turned(strip, 0.4), "arch": arch}
-faces["upright"] = turned(strip, math.pi / 2)
 
-for name, outline in faces.items():
+def convert(name, outline):
+    """Returns the summary that's printed."""
     count = len(outline)
-    with open(f"{name}.obj", "w") as file:
+    with open("face.obj", "w") as file:
         file.writelines(f"v {x:.6f} {y:.6f} 0\nvt {n}e-5 0\n" for n, (x, y) in enumerate(outline))
         file.write("f " + " ".join(f"{n}/{n}" for n in range(1, count + 1)) + "\n")
 
-    # Each takes about a second, and a minute or more if the work grows with the square of the corners.
-    command = [os.environ["PROGRAM"], f"{name}.obj", name, "--max-vertices", str(count)]
-    run = subprocess.run(command, check=True, capture_output=True, text=True, timeout=30)
-    assert run.stdout == (
+    # Each takes under a second, and a minute or more if the work grows with the square of the corners.
+    command = [os.environ["PROGRAM"], "face.obj", name, "--max-vertices", str(count)]
+    return subprocess.run(command, check=True, capture_output=True, text=True, timeout=30).stdout
+
+
+faces = {"arch": arch, "strip": strip, "wedge": wedge}
+faces |= {"turned": turned(strip, 0.4), "upright": turned(strip, math.pi / 2)}
+faces |= {"upright wedge": turned(wedge, math.pi / 2)}
+
+for name, outline in faces.items():
+    # A repeated corner makes a face unsound, so that it's cut another way.
+    summary = convert(f"{name} repeated", outline + outline[-1:])
+    assert summary.endswith(": 0 collapsed, 1 partly collapsed, 0 folded\n")
+
+    count = len(outline)
+    assert convert(name, outline) == (
         "1 face became 299,998 triangles in 1 piece: 0 collapsed, 0 partly collapsed, 0 folded\n"
     )
 
