@@ -32,6 +32,16 @@ pub fn roundness(a: Flat, b: Flat, c: Flat) -> F64 {
 
 pub fn squared_distance(a: Flat, b: Flat) -> F64 { F64(a.x - b.x).powi(2) + F64(a.y - b.y).powi(2) }
 
+pub fn box_around(points: [Flat]) -> (Flat, Flat) {
+  var low = points[0], high = points[0]
+  for point in points {
+    low = Flat { x: min(low.x, point.x), y: min(low.y, point.y) }
+    high = Flat { x: max(high.x, point.x), y: max(high.y, point.y) }
+  }
+
+  (low, high)
+}
+
 type Axis = Int where 0 <= it < 3
 
 fn seen_along(axis: Axis, point: Point) -> Flat {

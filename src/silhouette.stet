@@ -29,12 +29,7 @@ const strips = 8
 // cut into cells, so that loops can only cancel within one. That never overstates the area, and it
 // needn't find the crossings, of which there can be very many.
 pub fn covered_at_least(points: [Flat]) -> F64 {
-  var low = points[0], high = points[0]
-  for point in points {
-    low = Flat { x: min(low.x, point.x), y: min(low.y, point.y) }
-    high = Flat { x: max(high.x, point.x), y: max(high.y, point.y) }
-  }
-
+  (low, high) = geometry.box_around(points)
   if low.x == high.x or low.y == high.y { return 0.0 }
   (width, height) = (F64(high.x - low.x), F64(high.y - low.y))
   outline = points.map(point => (F64(point.x - low.x) / width, F64(point.y - low.y) / height))

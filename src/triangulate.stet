@@ -1,6 +1,7 @@
 // Splits a polygon into triangles, by cutting off ears.
 part proofs/triangulate
 
+import ./boxes { Boxes }
 import ./delaunay
 import ./geometry { Flat, is_spike, roundness, squared_distance, turn }
 import ./grid { Point }
@@ -68,7 +69,7 @@ pub fn split(scanned: [Point], rounded: [Point]) -> Split {
     triangles = if points.size == 4 {
       split_quad(points)
     } else {
-      delaunay.improve(points, cut_short_ears(points))
+      delaunay.improve(points, cut_simple(points))
     }
 
     return Split { triangles, is_folded: false }
@@ -122,7 +123,7 @@ type Ring {
   before: List<Size>,
   after: List<Size>,
   is_cut: List<Bool>,
-  by_x: List<Size>,  // This has every corner, from left to right.
+  boxes: Boxes,  // This has every corner, even once it's cut.
   triangles: List<[Size; 3]> = [],
 }
   claim @before.size == @points.size
@@ -148,14 +149,12 @@ fn Ring.new(points: [Flat]) -> Ring {
   proved require points.size >= 3
 
   count = points.size
-  var by_x: List<Size> = List.filled_by(count, corner => corner)
-  by_x.sort_by_int(corner => points[corner].x)
   Ring {
     points,
     before: List.filled_by(count, corner => (corner + count - 1) % count),
     after: List.filled_by(count, corner => (corner + 1) % count),
     is_cut: List.filled(count, false),
-    by_x,
+    boxes: Boxes(points),
   }
 }
 
@@ -167,8 +166,7 @@ fn cut_ears(points: [Flat]) -> List<[Size; 3]> {
   ring.cut_spikes(ring.corners_left())
   while not ring.is_done() {
     cut_before = ring.triangles.size
-    var candidates = ring.corners_left()
-    while not candidates.is_empty() { candidates = ring.cut_round(candidates) }
+    ring.cut_rounds()
 
     // An outline that crosses itself can run out of ears. The rest of it becomes a fan.
     if ring.triangles.size == cut_before {
@@ -185,19 +183,11 @@ fn cut_ears(points: [Flat]) -> List<[Size; 3]> {
   take ring.triangles
 }
 
-// Cuts up a simple polygon, which never runs out of ears. Making the shorter cuts first goes down a
-// strip in a zigzag. A fan would need a flip for every pair of corners on its two sides.
-fn cut_short_ears(points: [Flat]) -> List<[Size; 3]> {
+fn cut_simple(points: [Flat]) -> List<[Size; 3]> {
   proved require points.size >= 3
 
-  var ring = Ring(points), candidates = ring.corners_left()
-  while not candidates.is_empty() {
-    candidates = ring.cut_round(candidates)
-    candidates.sort_by(
-      corner => squared_distance(points[ring.before[corner]], points[ring.after[corner]])
-    )
-  }
-
+  var ring = Ring(points)
+  ring.cut_rounds()
   if not ring.is_done() { panic("a simple polygon has an ear") }
   take ring.triangles
 }
@@ -214,6 +204,18 @@ fn Ring.corners_left(self) -> List<Size> {
   }
 
   corners
+}
+
+// Making the shorter cuts first goes down a strip in a zigzag. A fan's long triangles would each be
+// near most of the corners, and need a flip for every pair of them on its two sides.
+fn Ring.cut_rounds(edit self) {
+  var candidates = @corners_left()
+  while not candidates.is_empty() {
+    candidates = @cut_round(candidates)
+    candidates.sort_by(
+      corner => squared_distance(@points[@before[corner]], @points[@after[corner]])
+    )
+  }
 }
 
 // Cuts the ears among `candidates`, and returns the corners whose neighbors changed. Those wait for
@@ -258,19 +260,14 @@ fn Ring.is_ear(self, corner: Size) -> Bool {
   (a, b, c) = (@points[@before[corner]], @points[corner], @points[@after[corner]])
   if turn(a, b, c) <= 0 { return false }
 
-  (left, right) = (min(a.x, min(b.x, c.x)), max(a.x, max(b.x, c.x)))
-  (bottom, top) = (min(a.y, min(b.y, c.y)), max(a.y, max(b.y, c.y)))
-  start = @by_x.partition_point(other => @points[other].x < left)
   var is_retraced = false
-  for other in @by_x[start..] {
-    point = @points[other]
-    if point.x > right { break }
-    if not (bottom <= point.y <= top) or @is_cut[other] { continue }
-    if @intrudes(other, a, b, c) { return false }
+  is_blocked = @boxes.any_near([a, b, c], other => {
+    if @is_cut[other] { return false }
     if @retraces(other, a, b, c) { is_retraced = true }
-  }
+    @intrudes(other, a, b, c)
+  })
 
-  not is_retraced or @winding_beside(corner) > 0
+  not is_blocked and (not is_retraced or @winding_beside(corner) > 0)
 }
 
 // True if the outline at `corner` runs back along both sides of the ear a, b, c. That's the bend of
