@@ -3,6 +3,21 @@
 ## Open questions
 - Two axes can show exactly as much of a face, as on a wall at 45°. Is it enough for the face to be
   sound along one of them? It's taken to be, and the first such axis of x, y and z is used.
+- Which axis shows the most of a face that crosses itself? It's the one with the most net area, unless
+  another shows far more (see "Other rules"). So about 1 in 100 bow ties on a very rough wall, whose
+  relief is a tenth of their width, passes as sound. A lower margin would report more warped faces.
+- Should a face that only touches itself, or repeats a corner, be split as a sound one is? Today it can
+  get a backward hairline that the report doesn't mention. Of 1,000 panels at random angles, 116 Ls
+  that repeat their first corner did, and so did 382 squares with a notch that touches the far side.
+  Each of those Ls is also listed as partly collapsed, though nothing visible is lost.
+- Should a face that laps over itself, like a ribbon laid in a loop, be reported? None of its triangles
+  faces backward, so today it isn't, and the overlap is covered twice.
+- Should a model be refused if its last line has no ending? Today it's read, so a file that was cut
+  short can convert without a warning, even with a wrong last corner.
+- Should `usemap` or a new `mtllib` start a new photograph? Today they're ignored, so faces that differ
+  only in those share vertices.
+- Should numbers above 2^53 be refused? They're written exactly, but a JavaScript viewer would round
+  them. That takes a grid finer than 0.0000005, and coordinates of at least 9e7.
 
 ## Rules that must always hold
 1. No piece has more vertices than the limit.
@@ -17,7 +32,7 @@
    axis that shows the most of the scanned face.
 7. The output appears whole or not at all, and never replaces anything.
 8. The triangles of any other face cover it as it was scanned and nothing else, and face the same
-   way, unless it's reported as `folded`.
+   way, unless it's reported as `folded`. That's before rounding.
 
 ## Other rules
 - A seam is wherever corners name different `vt` lines or photographs, even if the numbers are equal.
@@ -39,7 +54,7 @@
 - How much an axis shows of a face is its net area there, in which loops that run opposite ways cancel.
   But a bow tie isn't seen edge on for that: another axis is used if, counting both loops, it clearly
   shows over twice as much as a string around the corners would hold along the first.
-- A face that can't be split without a triangle facing backward, as when its outline crosses itself,
+- A face that can't be split without a triangle facing backward, such as a bow tie,
   is still converted, and is reported as `folded`.
 - A piece is on one photograph. It may hold nearby parts that don't touch, but not distant ones: it
   crosses a gap about as wide as a full piece of its triangles would be, and no wider.

@@ -19,7 +19,8 @@ That creates the folder tmp/wall, and prints:
 | `--spot-grid STEP` | 0.00001 | The grid's step for spots, where a photograph is 1 wide |
 
 The output folder must be new. The exit code is 1 for a mistake in the model or the notes, 2 for a
-bad option, a file that can't be read or an output that exists, and 3 if saving failed.
+bad option, a file that can't be read or an output that exists, and 3 if saving failed. A run that's
+killed can leave a folder `.partial-tree-of-NAME` beside the output, which the next run to that name removes.
 
 A sound face comes through whole on any grid, and is never reported. That's one whose outline neither
 touches nor crosses itself, and runs the same way round, both as scanned and as rounded. NOTES.md has
@@ -64,20 +65,21 @@ Proved:
 - The manifest has each piece's photograph and counts, and the smallest box around its vertices.
 - A face that's found not to be sound is cut into two triangles fewer than it has corners, whose edges
   add up to its outline. It's folded just if one of them faces backward in the chosen view, so
-  otherwise they cover it exactly. A face that's found to be sound is never folded. Finding which faces
-  are sound, and choosing the view, are only tested.
+  otherwise they cover just that face, twice over where it overlaps itself. That's as it was scanned:
+  rounding can still turn over a sliver. A face that's found to be sound is never folded. Finding which
+  faces are sound, and choosing the view, are only tested.
 - The output is written only by one call of the library's all-or-nothing save, which is told to
   replace nothing. What that call then does is only tested.
 
 Only tested:
-- Reading the model and the notes, and writing each record as JSON under the right name.
+- Reading the model and the notes, handing them on, and writing each record as JSON under the right name.
 - That the cutting is given a face's own positions, as scanned and as rounded.
 - That a sound face keeps all its triangles, which face its way and cover its rounded outline exactly,
   and that it isn't reported.
 - That a sound face gets no hairlines where there's room.
-- That a face which only touches itself, such as a wall with a niche, isn't called folded. This is
-  tried on a few shapes.
-- That pieces are compact and well filled, and that none is empty or has a spare vertex.
+- That a face which only touches itself, such as a wall with a niche, isn't called folded, and that
+  a bow tie is, even on an uneven wall.
+- That pieces are compact and well filled, and that none is empty, spans a wide gap or has a spare vertex.
 - That any model converts without a crash or an endless loop.
 - That the output is whole or absent after a kill, a power cut or a failing disk, and replaces nothing.
 
