@@ -2,7 +2,9 @@
 import server/scenarios {
   CommandResult, check_all_or_nothing, check_concurrent, read_file, run_command, write_file,
 }
-import ./samples { faces_on, five_cornered_square, leaning_ell, leaning_u, one_face, upright_ell }
+import ./samples {
+  faces_on, five_cornered_square, leaning_ell, leaning_u, one_face, turned_ell, upright_ell,
+}
 
 // Two squares, with a seam along the edge that they share.
 const two_squares = """
@@ -146,6 +148,31 @@ test "a note on a sound panel covers all of it, in every piece" with scenarios {
     expect read_file("out/notes.json")
       == `[{"note":{"text":"Offering list","faces":[1]},`
         + `"triangles":[[0,0],[1,0],[2,0],[3,0]],"collapsed_faces":[]}]`
+        + "\n"
+  })
+}
+
+test "a panel that ends by repeating its first corner isn't reported" with scenarios {
+  with_tool(() => {
+    text = faces_on(turned_ell, [[1, 2, 3, 4, 5, 6, 1]])
+    expect_unreported(text, "", "1 face became 4 triangles in 1 piece")
+  })
+}
+
+const square = "v 0 0 0\nv 1 0 0\nv 1 1 0\nv 0 1 0\nvt 0 0\nvt 1 0\nvt 1 1\nvt 0 1\n"
+
+test "a corner counts once unless its spot differs, or too few would be left" with scenarios {
+  with_tool(() => {
+    faces = "f 1/1 2/2 2/2 2/2 3/3\nf 1/1 2/2 2/2\nf 1/1 2/2 2/5 3/3 4/4\n"
+    write_file("repeats.obj", "{square}vt 0.5 0\n{faces}")
+    expect run_command("repeats.obj out") == CommandResult {
+      stdout: "3 faces became 3 triangles in 1 piece: 1 collapsed, 1 partly collapsed, 0 folded\n",
+    }
+
+    expect read_file("out/report.json")
+      == `{"faces":3,"surviving_triangles":3,`
+        + `"collapsed":[{"face":2,"line":11,"triangles":1,"surviving":0}],`
+        + `"partly_collapsed":[{"face":3,"line":12,"triangles":3,"surviving":2}],"folded":[]}`
         + "\n"
   })
 }

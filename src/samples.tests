@@ -58,6 +58,15 @@ pub const leaning_ell: List<Text> = [
   "-0.034767 -0.003042 0.999391",
 ]
 
+pub const turned_ell: List<Text> = [
+  "0 0 0",
+  "0.818653 0.573227 0.034899",
+  "0.804359 0.563218 0.534595",
+  "0.395033 0.276605 0.517145",
+  "0.380739 0.266596 1.016841",
+  "-0.028588 -0.020018 0.999391",
+]
+
 pub const five_cornered_square: List<Text> = ["0 0 0", "0.5 -0.000001 0", "1 0 0", "1 1 0", "0 1 0"]
 
 pub const leaning_u: List<Text> = [
