@@ -1,7 +1,10 @@
 import math
 import random
 import ./outlines { doubled_area, is_tiled_by, seen }
-import ./samples { five_cornered_square, leaning_ell, leaning_u, one_face, read_model, upright_ell }
+import ./samples {
+  faces_on, five_cornered_square, leaning_ell, leaning_u, one_face, read_model, turned_ell,
+  upright_ell,
+}
 
 // Returns one face with these corners, on a grid of whole units.
 fn face_at(positions: [Text]) -> Surface {
@@ -48,6 +51,42 @@ test "a face that crosses itself as scanned is flagged, even if rounding untangl
     == [flaw(2, surviving: 2, is_folded: true)]
 }
 
+// There are 9 positions and 3 spots, and each is on two lines. Some are only a billionth apart.
+fn twice_written_points() -> Text {
+  positions = List.filled_by(9, at => "v {at % 3}e-9 {at / 3} {at % 3 / 2}\n")
+  spots: List<Text> = ["vt 0 0\n", "vt 1e-9 0\n", "vt 0 1e-9\n"]
+  (positions + spots).join("").repeat(2)
+}
+
+fn surface_with(corners: [(Int, Int)]) -> Surface {
+  face = corners.map(((position, spot)) => "{position + 1}/{spot + 1}").join(" ")
+  Surface.of(read_model("{twice_written_points()}f {face}\n"), 1, 1)
+}
+
+// Returns up to two repeats of a corner, each of which may name the other lines.
+fn repeats_of(corner: (Int, Int), edit rng: random.Rng) -> List<(Int, Int)> {
+  List.filled_by(rng.below(3), _ => (corner.0 + 9 * rng.below(2), corner.1 + 3 * rng.below(2)))
+}
+
+test "any face is cut and counted as if its repeats weren't there" (seed: u32) {
+  var rng = random.new(seed)
+  for _ in 0..40 {
+    plain = List.filled_by(rng.between(1, 7), _ => (rng.below(9), rng.below(3)))
+    if plain.size > 1 and outlines.edges(plain).any(((a, b)) => a == b) { continue }
+    written = plain.flat_map(corner => [corner] + repeats_of(corner, edit rng))
+      + repeats_of(plain[0], edit rng)
+    if written.size < 3 { continue }
+    surface = surface_with(written)
+    counts = surface.flaws.map(found => (found.triangles, found.surviving))
+    if plain.size < 3 {
+      expect counts == [(written.size - 2, 0)] and not surface.flaws[0].is_folded
+    } else {
+      expect surface == surface_with(plain)
+      expect (counts.first() else (surface.triangles.size, 0)).0 == plain.size - 2
+    }
+  }
+}
+
 test "no triangle of a leaning panel faces into the wall" {
   surface = Surface.of(read_model(one_face(leaning_ell)), 0.0001, 0.1)
   for triangle in surface.triangles {
@@ -63,7 +102,10 @@ fn sound_axes(scanned: [Point], step: Step) -> List<Int> {
 }
 
 fn surface_of(scanned: [Point], step: Step) -> Surface {
-  Surface.of(read_model(one_face(scanned.map(([x, y, z]) => "{x}e-9 {y}e-9 {z}e-9"))), step, 0.1)
+  positions = Set.of(scanned).keys()
+  face = scanned.map(point => (positions.find(point) else panic("it has them all")) + 1)
+  text = faces_on(positions.map(([x, y, z]) => "{x}e-9 {y}e-9 {z}e-9"), [face])
+  Surface.of(read_model(text), step, 0.1)
 }
 
 fn corners_on_grid(surface: Surface) -> List<List<Point>> {
@@ -78,7 +120,7 @@ fn expect_whole(scanned: [Point], step: Step) {
   expect surface.triangles.size == scanned.size - 2
   axis = sound_axes(scanned, step)[0]
   expect is_tiled_by(
-    seen(surface.positions, axis),
+    seen(scanned.map(point => grid.snap_point(point, step)), axis),
     corners_on_grid(surface).map(corners => seen(corners, axis)),
   )
 }
@@ -166,13 +208,21 @@ fn width(corners: [Point]) -> F64 {
   (F64(squared_area) / F64(longest)).sqrt()
 }
 
-const panels: List<List<Text>> = [upright_ell, leaning_ell, five_cornered_square, leaning_u]
+const panels: List<List<Text>> = [
+  upright_ell,
+  leaning_ell,
+  turned_ell,
+  five_cornered_square,
+  leaning_u,
+]
 
 fn expect_no_hairline(panel: [Point]) {
   for start in 0..panel.size {
     face = panel[start..] + panel[..start]
     expect_whole(face, 0.0001)
-    for corners in corners_on_grid(surface_of(face, 0.0001)) { expect width(corners) >= 100.0 }
+    triangles = corners_on_grid(surface_of(face, 0.0001))
+    for corners in triangles { expect width(corners) >= 100.0 }
+    expect corners_on_grid(surface_of(face + face[..1], 0.0001)) == triangles
   }
 }
 
