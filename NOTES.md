@@ -6,10 +6,9 @@
 - Which axis shows the most of a face that crosses itself? It's the one with the most net area, unless
   another shows far more (see "Other rules"). So about 1 in 100 bow ties on a very rough wall, whose
   relief is a tenth of their width, passes as sound. A lower margin would report more warped faces.
-- Should a face that only touches itself, or repeats a corner, be split as a sound one is? Today it can
-  get a backward hairline that the report doesn't mention. Of 1,000 panels at random angles, 116 Ls
-  that repeat their first corner did, and so did 382 squares with a notch that touches the far side.
-  Each of those Ls is also listed as partly collapsed, though nothing visible is lost.
+- Should a face that only touches itself be split as a sound one is? Today it can get a backward
+  hairline that the report doesn't mention. Of 1,000 panels at random angles, 382 squares with a notch
+  that touches the far side did.
 - Should a face that laps over itself, like a ribbon laid in a loop, be reported? None of its triangles
   faces backward, so today it isn't, and the overlap is covered twice.
 - Should a model be refused if its last line has no ending? Today it's read, so a file that was cut
@@ -37,6 +36,10 @@
 ## Other rules
 - A seam is wherever corners name different `vt` lines or photographs, even if the numbers are equal.
   A model that repeats its `vt` lines for every face therefore gets no shared vertices.
+- A corner is a *repeat* if its position and spot have the same numbers, as scanned, as the corner
+  before it, whichever lines it names. So is a last corner that has the first's. The one written first
+  is kept, and the face is judged, cut and counted as if its repeats weren't there. If fewer than three
+  corners would be left, it's collapsed, and counted as it was written.
 - A corner with no spot is refused, and so is one that names a `v` or `vt` from later in the file.
 - A photograph is known by its `usemtl` name, which is "" before the first. Material files aren't read.
 - A line ends with LF, CR LF or CR. One whose statement ends in `\` goes on to the next, even if that's

@@ -23,8 +23,8 @@ bad option, a file that can't be read or an output that exists, and 3 if saving 
 killed can leave a folder `.partial-tree-of-NAME` beside the output, which the next run to that name removes.
 
 A sound face comes through whole on any grid, and is never reported. That's one whose outline neither
-touches nor crosses itself, and runs the same way round, both as scanned and as rounded. NOTES.md has
-the exact rule, and says what becomes of other faces.
+touches nor crosses itself, and runs the same way round, both as scanned and as rounded. A corner that's
+written twice in a row counts once. NOTES.md has the exact rules, and says what becomes of other faces.
 
 A model of 20 million triangles (1.2 GB) took 24 seconds and 3 GB of memory.
 
@@ -46,8 +46,8 @@ Every file is JSON. Pieces, triangles and vertices count from 0, and faces and l
 | report.json | Totals, and the faces that `collapsed` (no triangle has any area on the grid), `partly_collapsed` or were `folded` (see NOTES.md). Each has its `face`, `line`, `triangles` and how many are `surviving`. |
 
 ## What's proved, and what's tested
-The proofs begin with the model and the notes as they were read, and end with the records that are
-then written as JSON. src/conversion.stet joins them up. They cover any run that finishes.
+The proofs begin with the model and the notes as they were read, once repeated corners are dropped, and
+end with the records that are then written as JSON. src/conversion.stet joins them up. They cover any run that finishes.
 
 Proved:
 - No piece has more vertices than the limit.
@@ -73,6 +73,7 @@ Proved:
 
 Only tested:
 - Reading the model and the notes, handing them on, and writing each record as JSON under the right name.
+- That just the repeated corners are dropped.
 - That the cutting is given a face's own positions, as scanned and as rounded.
 - That a sound face keeps all its triangles, which face its way and cover its rounded outline exactly,
   and that it isn't reported.

@@ -5,7 +5,8 @@ import ./grid { Point, Spot }
 // sides of a texture seam are different Corners, however close their spots are.
 pub data Corner { position: u32, spot: u32 }
 
-// A face's corners are those from `start` up to `end` in the model's list.
+// A face's corners are those from `start` up to `end` in the model's list. They're without repeats,
+// unless that would leave fewer than three.
 pub data Face { start: Size, end: Size, photograph: u32, line: Int } where start + 3 <= end
 
 pub data Model {
@@ -17,3 +18,16 @@ pub data Model {
 }
 
 pub fn Model.corners_of(self, face: Face) -> [Corner] { @corners[face.start..face.end] }
+
+// Drops each corner of a face that has the same numbers as the one before it, and a last one that
+// has the first's. It doesn't matter which lines they name.
+pub fn Model.without_repeats(self, written: [Corner]) -> List<Corner> {
+  var kept = copy written
+  kept.dedup_by(corner => @numbers_of(corner))
+  if kept is [first, .., last] and @numbers_of(last) == @numbers_of(first) { _ = kept.pop() }
+  kept
+}
+
+fn Model.numbers_of(self, corner: Corner) -> (Point, Spot) {
+  (@positions[corner.position], @spots[corner.spot])
+}

@@ -120,10 +120,14 @@ fn Reader.id(self, index: Size) -> u32 { u32.of(index) else fail @invalid(:too_m
 
 fn Reader.add_face(edit self, text: [u8]) {
   _ = @id(@model.faces.size)
+  written = text.words().map(word => @read_corner(word))
+  if written.size < 3 { fail @invalid(:too_few_corners) }
+  kept = @model.without_repeats(written)
   start = @model.corners.size
-  for word in text.words() { @model.corners.push(@read_corner(word)) }
+
+  // With fewer than three left, the face will collapse, and is reported as it was written.
+  @model.corners.extend(if kept.size < 3 { written } else { kept })
   end = @model.corners.size
-  if end < start + 3 { fail @invalid(:too_few_corners) }
   photograph = @photograph else @photograph_id("")
   @model.faces.push(Face { start, end, photograph, line: @statement_line })
 }

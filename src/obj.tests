@@ -49,6 +49,19 @@ test "a photograph's name keeps its # on a continued line" {
     == ["Wall #1", "Wall #2"]
 }
 
+// Returns the corners of a face that count, by the words of NOTES.md.
+fn counted_corners(written: [Corner], model: Model) -> List<Corner> {
+  numbers = written.map(corner => (model.positions[corner.position], model.spots[corner.spot]))
+  var counted: List<Corner> = [written[0]]
+  for at in 1..written.size {
+    if numbers[at] != numbers[at - 1] and numbers[at..].any(later => later != numbers[0]) {
+      counted.push(written[at])
+    }
+  }
+
+  if counted.size < 3 { written } else { counted }
+}
+
 // The proofs begin with a Model, so this checks all of one. Numbers often repeat, since two lines
 // with the same numbers have to stay apart.
 test "a model reads back as it was written, however its statements are mixed" (seed: u32) {
@@ -69,13 +82,15 @@ test "a model reads back as it was written, however its statements are mixed" (s
     } else {
       text.add("f")
       start = model.corners.size
+      var written = List<Corner>()
       for _ in 0..rng.between(3, 6) {
         (position, spot) = (rng.below(model.positions.size), rng.below(model.spots.size))
         text.add(" {either_way(position, model.positions.size, edit rng)}")
         text.add("/{either_way(spot, model.spots.size, edit rng)}")
-        model.corners.push(Corner { position: u32(position), spot: u32(spot) })
+        written.push(Corner { position: u32(position), spot: u32(spot) })
       }
 
+      model.corners.extend(counted_corners(written, model))
       text.add("\n")
       model.photographs.push_unique(name)
       photograph = u32(model.photographs.find(name) else panic("it was just added"))

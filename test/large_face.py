@@ -36,7 +36,7 @@ faces |= {"turned": turned(strip, 0.4), "upright": turned(strip, math.pi / 2)}
 faces |= {"upright wedge": turned(wedge, math.pi / 2)}
 
 for name, outline in faces.items():
-    # A repeated corner makes a face unsound, so that it's cut another way.
+    # A position that's repeated with another spot makes a face unsound, so it's cut another way.
     summary = convert(f"{name} repeated", outline + outline[-1:])
     assert summary.endswith(": 0 collapsed, 1 partly collapsed, 0 folded\n")
 
