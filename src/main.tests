@@ -3,7 +3,8 @@ import server/scenarios {
   CommandResult, check_all_or_nothing, check_concurrent, read_file, run_command, write_file,
 }
 import ./samples {
-  faces_on, five_cornered_square, leaning_ell, leaning_u, one_face, turned_ell, upright_ell,
+  faces_on, five_cornered_square, leaning_ell, leaning_u, one_face, one_niche, one_niche_face,
+  turned_ell, two_niches, two_niches_face, upright_ell,
 }
 
 // Two squares, with a seam along the edge that they share.
@@ -156,6 +157,26 @@ test "a panel that ends by repeating its first corner isn't reported" with scena
   with_tool(() => {
     text = faces_on(turned_ell, [[1, 2, 3, 4, 5, 6, 1]])
     expect_unreported(text, "", "1 face became 4 triangles in 1 piece")
+  })
+}
+
+test "a wall with niches isn't reported" with scenarios {
+  (text, triangles) =
+    each((faces_on(one_niche, [one_niche_face]), 9), (faces_on(two_niches, [two_niches_face]), 15))
+  with_tool(() => expect_unreported(text, "", "1 face became {triangles} triangles in 1 piece"))
+}
+
+test "a note covers all of a wall with a niche, whose first corner is repeated" with scenarios {
+  with_tool(() => {
+    write_file("notes.json", `[{"text":"Around the niche","faces":[1]}]`)
+    text =
+      faces_on(one_niche, []) + "v 0.000000 0 0\nvt 0 0\n" + faces_on([], [one_niche_face + [10]])
+    options = "--notes notes.json --max-vertices 3"
+    expect_unreported(text, options, "1 face became 9 triangles in 9 pieces")
+    expect read_file("out/notes.json")
+      == `[{"note":{"text":"Around the niche","faces":[1]},"triangles":`
+        + `[[0,0],[1,0],[2,0],[3,0],[4,0],[5,0],[6,0],[7,0],[8,0]],"collapsed_faces":[]}]`
+        + "\n"
   })
 }
 

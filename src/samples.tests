@@ -81,3 +81,36 @@ pub const leaning_u: List<Text> = [
   "0.2937 0.051787 1.011024",
   "-0.034369 -0.00606 0.999391",
 ]
+
+// These walls are each one face, whose outline goes in and out along a bridge to each niche.
+pub const one_niche: List<Text> = [
+  "0 0 0",
+  "2.591747 1.496346 0.209269",
+  "2.410515 1.391711 3.201962",
+  "-0.181233 -0.104635 2.992692",
+  "-0.060411 -0.034878 0.997564",
+  "0.803505 0.463904 1.067321",
+  "0.743094 0.429026 2.064885",
+  "1.607010 0.927808 2.134641",
+  "1.667421 0.962686 1.137077",
+]
+
+pub const one_niche_face: List<Int> = [1, 2, 3, 4, 5, 6, 7, 8, 9, 6, 5]
+
+pub const two_niches: List<Text> = [
+  "0 0 0",
+  "4.329468 2.499619 0.087262",
+  "4.284125 2.473441 3.086805",
+  "-0.045343 -0.026179 2.999543",
+  "-0.015114 -0.008726 0.999848",
+  "0.850779 0.491198 1.017300",
+  "0.835665 0.482471 2.017148",
+  "1.701559 0.982395 2.034600",
+  "2.567452 1.482319 2.052053",
+  "3.433346 1.982243 2.069505",
+  "3.448460 1.990969 1.069657",
+  "2.582566 1.491045 1.052205",
+  "1.716673 0.991121 1.034753",
+]
+
+pub const two_niches_face: List<Int> = [1, 2, 3, 4, 5, 6, 7, 8, 9, 10, 11, 12, 9, 8, 13, 6, 5]

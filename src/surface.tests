@@ -2,8 +2,8 @@ import math
 import random
 import ./outlines { doubled_area, is_tiled_by, seen }
 import ./samples {
-  faces_on, five_cornered_square, leaning_ell, leaning_u, one_face, read_model, turned_ell,
-  upright_ell,
+  faces_on, five_cornered_square, leaning_ell, leaning_u, one_face, one_niche, one_niche_face,
+  read_model, two_niches, two_niches_face, turned_ell, upright_ell,
 }
 
 // Returns one face with these corners, on a grid of whole units.
@@ -88,7 +88,12 @@ test "any face is cut and counted as if its repeats weren't there" (seed: u32) {
 }
 
 test "no triangle of a leaning panel faces into the wall" {
-  surface = Surface.of(read_model(one_face(leaning_ell)), 0.0001, 0.1)
+  text = each(
+    one_face(leaning_ell),
+    faces_on(one_niche, [one_niche_face]),
+    faces_on(two_niches, [two_niches_face]),
+  )
+  surface = Surface.of(read_model(text), 0.0001, 0.1)
   for triangle in surface.triangles {
     [a, b, c] = triangle.corners.map(corner => surface.positions[corner.position])
       else panic("a triangle has three corners")
