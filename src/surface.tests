@@ -154,6 +154,28 @@ test "any sound face comes through whole" (seed: u32, is_warped: Bool) {
   }
 }
 
+// Each position is moved a little off the lattice, so that corners are nearly in line, and may
+// round to either side. A face has slits, niches, bent bridges and bridges that share an end.
+test "any sound face with bridges comes through whole" (seed: u32) {
+  var rng = random.new(seed)
+  (depth_axis, lean_u, lean_v) = (rng.below(3), rng.between(-2, 2), rng.between(-2, 2))
+  spacing = rng.between(10, 30)
+  lattice: List<Point> = List.filled_by(25, at => {
+    (u, v) = (at % 5 * spacing + rng.below(3), at / 5 * spacing + rng.below(3))
+    var point: Point = [lean_u * u + lean_v * v + rng.below(3); 3]
+    point[(depth_axis + 1) % 3] = 2 * u
+    point[(depth_axis + 2) % 3] = 2 * v
+    point
+  })
+
+  for outline in outlines.glued_outlines(edit rng) {
+    start = rng.below(outline.size)
+    var face = (outline[start..] + outline[..start]).map(((u, v)) => lattice[u + 5 * v])
+    if rng.below(2) == 0 { face.reverse() }
+    if not sound_axes(face, 0.00000001).is_empty() { expect_whole(face, 0.00000001) }
+  }
+}
+
 // Along x it's a simple sliver, with the most net area. Along y it's far larger, and crosses
 // itself.
 test "a tangled face is flagged, even if it looks sound when it's seen edge on" {
@@ -209,17 +231,21 @@ fn width(corners: [Point]) -> F64 {
       })
       .max()
     else panic("a triangle has sides")
-  squared_area = [0, 1, 2].sum(axis => doubled_area(seen(corners, axis)).pow(2))
-  (F64(squared_area) / F64(longest)).sqrt()
+  squared_area = [0, 1, 2].sum(axis => F64(doubled_area(seen(corners, axis))).powi(2))
+  (squared_area / F64(longest)).sqrt()
 }
 
-const panels: List<List<Text>> = [
-  upright_ell,
-  leaning_ell,
-  turned_ell,
-  five_cornered_square,
-  leaning_u,
-]
+fn panels() -> List<List<Point>> {
+  plain: List<List<Text>> = [upright_ell, leaning_ell, turned_ell, five_cornered_square, leaning_u]
+  bridged: List<Text> = [
+    faces_on(one_niche, [one_niche_face]),
+    faces_on(two_niches, [two_niches_face]),
+  ]
+  (plain.map(panel => one_face(panel)) + bridged).map(text => {
+    scan = read_model(text)
+    scan.corners.map(corner => scan.positions[corner.position])
+  })
+}
 
 fn expect_no_hairline(panel: [Point]) {
   for start in 0..panel.size {
@@ -232,7 +258,7 @@ fn expect_no_hairline(panel: [Point]) {
 }
 
 test "a roomy panel has no hairline, whichever corner is written first" {
-  expect_no_hairline(read_model(one_face(panels[each(0..panels.size)])).positions)
+  expect_no_hairline(panels()[each(0..panels().size)])
 }
 
 // Turns a point about an axis, and keeps six decimal places, as a scan does.
@@ -247,8 +273,8 @@ fn turned(point: Point, axis: Int, angle: F64) -> Point {
 
 test "a roomy panel has no hairline at any angle" (seed: u32) {
   var rng = random.new(seed)
-  for panel in panels {
-    var points = read_model(one_face(panel)).positions
+  for panel in panels() {
+    var points = panel
     for axis in 0..3 {
       angle = rng.float() * math.tau
       points = points.map(point => turned(point, axis, angle))

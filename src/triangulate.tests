@@ -1,7 +1,7 @@
 import random
 import ./outlines {
-  Xy, doubled_area, edges, far_fuller_axes, fullest_axes, is_simple, is_sound, is_tiled_by, seen,
-  side, sound_axes,
+  Xy, doubled_area, edges, far_fuller_axes, fullest_axes, glued_outlines, is_simple, is_sound,
+  is_tiled_by, retraced, seen, side, sound_axes,
 }
 
 // Counts how often an outline winds around a point just beside `near`, which is on no edge.
@@ -60,7 +60,7 @@ fn expect_exact_cover(outline: [Xy], step: Int, found: Split) {
   expect found.triangles.size == outline.size - 2
   expect not found.is_folded
   rounded = on_grid(outline, step)
-  if is_sound(outline, rounded) {
+  if is_sound(outline, rounded, retraced(outline)) {
     expect is_tiled_by(rounded, drawn_on(rounded, found))
   } else {
     expect covers_exactly(outline, found)
@@ -116,7 +116,7 @@ test "any simple polygon is covered exactly, with no empty triangle" (seed: u32,
   for step in steps {
     found = split_on(outline, wall, step)
     expect_exact_cover(outline, step, found)
-    if not is_sound(outline, on_grid(outline, step)) {
+    if not is_sound(outline, on_grid(outline, step), retraced(outline)) {
       expect is_tiled_by(outline, drawn_on(outline, found))
     }
   }
@@ -139,6 +139,31 @@ test "any face that only touches itself is covered exactly, and isn't folded" (
     loose = grown
     outline = on_grid(loose, 100_000)
     expect_exact_cover(outline, 1, split_on(outline, wall, 1))
+  }
+}
+
+// Here it's known without the model which faces are sound, since each was put together from
+// triangles, and so never crosses itself.
+test "a face that touches itself only at its bridges has no empty triangle" (
+  seed: u32,
+  wall: Wall,
+) {
+  var rng = random.new(seed)
+  for outline in glued_outlines(edit rng) {
+    is_bridge = retraced(outline)
+    revisited = outline.filter(point => outline.count(other => other == point) > 1)
+    if revisited.any(point => not outlines.is_bridge_end(point, outline, is_bridge))
+        or edges(outline).any(((a, b)) => (b.0 - a.0).gcd(b.1 - a.1) > 1) {
+      continue
+    }
+
+    expect is_sound(outline, outline, is_bridge)
+    found = split_on(outline, wall, 1)
+    expect is_tiled_by(outline, drawn_on(outline, found))
+
+    // Two visits to one position can have different spots, so they mustn't be mixed up.
+    spread_out = List.filled_by(outline.size, at => (at, at * at))
+    expect is_tiled_by(spread_out, drawn_on(spread_out, found))
   }
 }
 
