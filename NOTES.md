@@ -6,9 +6,13 @@
 - Which axis shows the most of a face that crosses itself? It's the one with the most net area, unless
   another shows far more (see "Other rules"). So about 1 in 100 bow ties on a very rough wall, whose
   relief is a tenth of their width, passes as sound. A lower margin would report more warped faces.
-- Should a face that only touches itself be split as a sound one is? Today it can get a backward
-  hairline that the report doesn't mention. Of 1,000 panels at random angles, 382 squares with a notch
-  that touches the far side did.
+- Should a face that touches itself other than at a bridge be split as a sound one is? Today it can get
+  a backward hairline that the report doesn't mention.
+- Is a face sound if its bridges cut it in two, as a slit does whose tip touches the far side? It
+  touches itself only at a bridge's end, but it has no room for two triangles fewer than its corners.
+  So it's taken not to be.
+- Is a narrow gap a bridge if rounding closes it? It's taken not to be: a bridge's positions have to
+  have the same numbers as scanned, whichever lines they're on.
 - Should a face that laps over itself, like a ribbon laid in a loop, be reported? None of its triangles
   faces backward, so today it isn't, and the overlap is covered twice.
 - Should a model be refused if its last line has no ending? Today it's read, so a file that was cut
@@ -27,8 +31,11 @@
 6. A sound face comes through whole, on any grid, and is never reported. It has two triangles fewer
    than it has corners, which all face its way and cover its rounded outline exactly. A face is
    *sound* if its outline neither touches nor crosses itself, and runs the same way round, both as
-   scanned and as rounded. Corners along a straight side are fine. All this is as seen along the
-   axis that shows the most of the scanned face.
+   scanned and as rounded. Corners along a straight side are fine. So is touching along its bridges
+   and at their ends. A *bridge* is a side that the outline walks once each way between the same two
+   positions, with the face on both sides of it. Bridges may join end to end, or end at the same
+   corner, and each visit to an end counts as a corner. All this is as seen along the axis that shows
+   the most of the scanned face.
 7. The output appears whole or not at all, and never replaces anything.
 8. The triangles of any other face cover it as it was scanned and nothing else, and face the same
    way, unless it's reported as `folded`. That's before rounding.
@@ -49,8 +56,9 @@
 - Coordinates must be within ±4e9, and are read to a billionth. A step has at most 8 decimal places.
 - The grid passes through the model's origin, so separate runs with the same step line up. A tie
   rounds toward positive infinity.
-- A sound face gets no hairline where there's room to avoid one. The L, the U and the five-cornered
-  square in src/samples.tests, at any angle, get no triangle under 100 steps wide on the default grid.
+- A sound face gets no hairline where there's room to avoid one. The Ls, the U, the five-cornered
+  square and the walls with niches in src/samples.tests, at any angle and begun at any corner, get no
+  triangle under 100 steps wide on the default grid.
 - A face that isn't sound is split before it's rounded, as it looks along the axis that shows the
   most of it. Rounding can then turn over a sliver that's about a step wide. That triangle is kept,
   and isn't reported.

@@ -23,8 +23,9 @@ bad option, a file that can't be read or an output that exists, and 3 if saving 
 killed can leave a folder `.partial-tree-of-NAME` beside the output, which the next run to that name removes.
 
 A sound face comes through whole on any grid, and is never reported. That's one whose outline neither
-touches nor crosses itself, and runs the same way round, both as scanned and as rounded. A corner that's
-written twice in a row counts once. NOTES.md has the exact rules, and says what becomes of other faces.
+touches nor crosses itself, and runs the same way round, both as scanned and as rounded. It may go in
+and out along bridges, as a wall with a niche does, and a corner that's written twice in a row counts
+once. NOTES.md has the exact rules, and says what becomes of other faces.
 
 A model of 20 million triangles (1.2 GB) took 24 seconds and 3 GB of memory.
 
@@ -75,11 +76,11 @@ Only tested:
 - Reading the model and the notes, handing them on, and writing each record as JSON under the right name.
 - That just the repeated corners are dropped.
 - That the cutting is given a face's own positions, as scanned and as rounded.
-- That a sound face keeps all its triangles, which face its way and cover its rounded outline exactly,
-  and that it isn't reported.
+- That a sound face, with bridges or without, keeps all its triangles, which face its way and cover its
+  rounded outline exactly, and that it isn't reported.
 - That a sound face gets no hairlines where there's room.
-- That a face which only touches itself, such as a wall with a niche, isn't called folded, and that
-  a bow tie is, even on an uneven wall.
+- That a face which only touches itself isn't called folded, and that a bow tie is, even on an uneven
+  wall.
 - That pieces are compact and well filled, and that none is empty, spans a wide gap or has a spare vertex.
 - That any model converts without a crash or an endless loop.
 - That the output is whole or absent after a kill, a power cut or a failing disk, and replaces nothing.

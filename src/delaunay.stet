@@ -1,4 +1,4 @@
-// Chooses the diagonals of a simple polygon that make its sharpest angle as wide as it can be,
+// Chooses the diagonals of a sound outline that make its sharpest angle as wide as it can be,
 // which is its constrained Delaunay triangulation.
 import ./geometry { Flat, cotangent, turn }
 

@@ -5,7 +5,7 @@ import ./boxes { Boxes }
 import ./delaunay
 import ./geometry { Flat, is_spike, roundness, squared_distance, turn }
 import ./grid { Point }
-import ./sweep { is_simple_counterclockwise }
+import ./sweep { is_sound_counterclockwise }
 
 // The triangles name the polygon's corners by index, and keep its direction of travel.
 //
@@ -69,7 +69,7 @@ pub fn split(scanned: [Point], rounded: [Point]) -> Split {
     triangles = if points.size == 4 {
       split_quad(points)
     } else {
-      delaunay.improve(points, cut_simple(points))
+      delaunay.improve(points, cut_sound(points))
     }
 
     return Split { triangles, is_folded: false }
@@ -84,7 +84,8 @@ fn sound_outline(scanned: [Point], rounded: [Point]) -> List<Flat>? {
 
   for view in geometry.fullest_views(scanned) {
     points = view.flatten(rounded)
-    if is_simple_counterclockwise(points) and is_simple_counterclockwise(view.flatten(scanned)) {
+    if is_sound_counterclockwise(points, scanned)
+        and is_sound_counterclockwise(view.flatten(scanned), scanned) {
       return points
     }
   }
@@ -120,6 +121,7 @@ fn split_quad(points: [Flat]) -> List<[Size; 3]> {
 // The part of a polygon that's left, as a doubly linked list of its corners.
 type Ring {
   points: [Flat],
+  is_sound: Bool,  // If so, the face is to the left of every edge, even where one doubles back.
   before: List<Size>,
   after: List<Size>,
   is_cut: List<Bool>,
@@ -145,12 +147,13 @@ type Ring {
     }
   }
 
-fn Ring.new(points: [Flat]) -> Ring {
+fn Ring.new(points: [Flat], is_sound: Bool) -> Ring {
   proved require points.size >= 3
 
   count = points.size
   Ring {
     points,
+    is_sound,
     before: List.filled_by(count, corner => (corner + count - 1) % count),
     after: List.filled_by(count, corner => (corner + 1) % count),
     is_cut: List.filled(count, false),
@@ -162,7 +165,7 @@ fn cut_ears(points: [Flat]) -> List<[Size; 3]> {
   proved require points.size >= 3
   claim add_up_to_outline(result, points.size)
 
-  var ring = Ring(points)
+  var ring = Ring(points, is_sound: false)
   ring.cut_spikes(ring.corners_left())
   while not ring.is_done() {
     cut_before = ring.triangles.size
@@ -183,12 +186,12 @@ fn cut_ears(points: [Flat]) -> List<[Size; 3]> {
   take ring.triangles
 }
 
-fn cut_simple(points: [Flat]) -> List<[Size; 3]> {
+fn cut_sound(points: [Flat]) -> List<[Size; 3]> {
   proved require points.size >= 3
 
-  var ring = Ring(points)
+  var ring = Ring(points, is_sound: true)
   ring.cut_rounds()
-  if not ring.is_done() { panic("a simple polygon has an ear") }
+  if not ring.is_done() { panic("a sound outline has an ear") }
   take ring.triangles
 }
 
@@ -228,7 +231,7 @@ fn Ring.cut_round(edit self, candidates: [Size]) -> List<Size> {
     neighbors: List<Size> = [@before[corner], @after[corner]]
     @cut(corner)
     changed.extend(neighbors)
-    @cut_spikes(neighbors)
+    if not @is_sound { @cut_spikes(neighbors) }
   }
 
   changed.keys()
@@ -267,7 +270,7 @@ fn Ring.is_ear(self, corner: Size) -> Bool {
     @intrudes(other, a, b, c)
   })
 
-  not is_blocked and (not is_retraced or @winding_beside(corner) > 0)
+  not is_blocked and (@is_sound or not is_retraced or @winding_beside(corner) > 0)
 }
 
 // True if the outline at `corner` runs back along both sides of the ear a, b, c. That's the bend of

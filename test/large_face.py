@@ -19,6 +19,17 @@ arch = [(100 * x, 100 * y) for x, y in arc] + [(80 * x, 80 * y) for x, y in reve
 wedge = [(n / 100, 0) for n in range(2 * HALF - 1)] + [(5, 5)]
 
 
+def wall_around(path):
+    """Returns a wall whose first corner has a bridge to the start of a closed path."""
+    return [(-1, -1), *path, (-1, -1), (2100, -1), (2100, 9), (-1, 9)]
+
+
+zigzag = [(n / 100, n % 2 / 100) for n in range(HALF - 2)]
+slit = wall_around(zigzag + zigzag[-2::-1])
+tops = [(n / 100, n % 3 % 2) for n in range(HALF - 2)]  # Every third side is a bridge.
+niches = wall_around(tops + [(x, -y / 2) for x, y in tops[-2::-1]])
+
+
 def convert(name, outline):
     """Returns the summary that's printed."""
     count = len(outline)
@@ -34,6 +45,7 @@ def convert(name, outline):
 faces = {"arch": arch, "strip": strip, "wedge": wedge}
 faces |= {"turned": turned(strip, 0.4), "upright": turned(strip, math.pi / 2)}
 faces |= {"upright wedge": turned(wedge, math.pi / 2)}
+faces |= {"slit": slit, "niches": turned(niches, 0.4)}
 
 for name, outline in faces.items():
     # A position that's repeated with another spot makes a face unsound, so it's cut another way.
