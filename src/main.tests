@@ -220,6 +220,21 @@ test "a panel with two corners swapped is reported, even if the wall isn't quite
   })
 }
 
+test "a triangle that rounding turns over is written, and reported" with scenarios {
+  with_tool(() => {
+    positions: List<Text> = ["0 0.4 0", "10 0.6 0", "2 0.49 0", "5 5 0"]
+    write_file("sliver.obj", faces_on(positions, [[1, 2, 3], [3, 2, 4]]))
+    expect run_command("sliver.obj out --grid 1") == CommandResult {
+      stdout: "2 faces became 2 triangles in 1 piece: 0 collapsed, 0 partly collapsed, 1 folded\n",
+    }
+
+    expect read_file("out/report.json")
+      == `{"faces":2,"surviving_triangles":2,"collapsed":[],"partly_collapsed":[],`
+        + `"folded":[{"face":1,"line":9,"triangles":1,"surviving":1}]}`
+        + "\n"
+  })
+}
+
 test "a grid that's too coarse for anything gives a report and no pieces" with scenarios {
   with_tool(() => {
     expect run_command("wall.obj out --grid 100") == CommandResult {
