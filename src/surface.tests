@@ -41,6 +41,18 @@ test "a flat triangle that gains area on the grid is kept, since it fills a crac
   expect face_at(["0 0 0", "1 0.5 0", "2 1 0"]).triangles.size == 1
 }
 
+test "a flat triangle has no back, whichever way it rounds" {
+  middle = each("0 1 0.5", "1 0 0.5", "1 0.5 0")
+  end = middle.replace("1", "2").replace("0.5", "1")
+  expect face_at(["0 0 0", middle, end]).flaws.is_empty()
+  expect face_at([end, middle, "0 0 0"]).flaws.is_empty()
+}
+
+test "a triangle that's edge on isn't backward" {
+  expect face_at(["0 0 0", "10 0 0", "5 0.49 0.3"]).flaws == [flaw(1, surviving: 0)]
+  expect face_at(["0 0 0.4", "10 0 0.4", "5 0.49 0.6"]).flaws.is_empty()
+}
+
 test "a face that crosses itself is kept and flagged" {
   expect face_at(["0 0 0", "2 2 0", "2 0 0", "0 2 0"]).flaws
     == [flaw(2, surviving: 2, is_folded: true)]
@@ -173,6 +185,30 @@ test "any sound face with bridges comes through whole" (seed: u32) {
     var face = (outline[start..] + outline[..start]).map(((u, v)) => lattice[u + 5 * v])
     if rng.below(2) == 0 { face.reverse() }
     if not sound_axes(face, 0.00000001).is_empty() { expect_whole(face, 0.00000001) }
+  }
+}
+
+// A face is a step or two wide, and leans any way, so rounding often turns its triangles over.
+test "no triangle is written facing backward unless its face is folded" (seed: u32) {
+  var rng = random.new(seed)
+  for _ in 0..100 {
+    face: List<Point> =
+      List.filled_by(rng.between(3, 6), _ => [3 * rng.below(7), 3 * rng.below(7), 3 * rng.below(7)])
+    if Set.of(face).size < face.size { continue }
+    surface = surface_of(face, 0.00000001)
+    is_folded = surface.flaws.any(found => found.is_folded)
+    fullest = outlines.fullest_axes(face)
+    axes = fullest + fullest.flat_map(axis => outlines.far_fuller_axes(face, axis))
+    verdicts = axes.map(axis => {
+      way = doubled_area(seen(face, axis)).sign()
+      corners_on_grid(surface).any(corners => doubled_area(seen(corners, axis)) * way < 0)
+    })
+
+    expect is_folded or verdicts.has(false)
+    if face.size == 3 {
+      expect verdicts.has(is_folded)
+      expect not is_folded or sound_axes(face, 0.00000001).is_empty()
+    }
   }
 }
 

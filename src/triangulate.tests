@@ -55,11 +55,18 @@ fn faces_both_ways(outline: [Xy], found: Split) -> Bool {
   areas.any(area => area < 0) and areas.any(area => area > 0)
 }
 
-// Checks rule 6 of NOTES.md if the face is sound on this grid, and otherwise rule 8.
+// True if a triangle faces backward on the grid. A face with no area may be seen from either side.
+fn is_turned_over(outline: [Xy], rounded: [Xy], found: Split) -> Bool {
+  way = doubled_area(outline).sign()
+  if way == 0 { return faces_both_ways(rounded, found) }
+  drawn_on(rounded, found).any(triangle => doubled_area(triangle).sign() == -way)
+}
+
+// Checks rule 9 of NOTES.md, and then rule 6 if the face is sound on this grid, or else rule 8.
 fn expect_exact_cover(outline: [Xy], step: Int, found: Split) {
   expect found.triangles.size == outline.size - 2
-  expect not found.is_folded
   rounded = on_grid(outline, step)
+  expect found.is_folded == is_turned_over(outline, rounded, found)
   if is_sound(outline, rounded, retraced(outline)) {
     expect is_tiled_by(rounded, drawn_on(rounded, found))
   } else {
@@ -192,9 +199,8 @@ test "no triangle of a sound face has a neighbor's corner in its circle" (seed: 
 fn expect_covered_or_folded(outline: [Xy], wall: Wall, step: Int) {
   found = split_on(outline, wall, step)
   expect found.triangles.size == outline.size - 2
-  if found.is_folded {
-    // Calling every face folded mustn't pass.
-    expect faces_both_ways(outline, found) and not is_simple(outline)
+  if found.is_folded and faces_both_ways(outline, found) {
+    expect not is_simple(outline)  // Calling every face folded mustn't pass.
   } else {
     expect_exact_cover(outline, step, found)
   }
@@ -230,7 +236,9 @@ test "a face that isn't sound is split as it looks along the axis that shows the
     axes = fullest_axes(scanned).flat_map(axis => far_fuller_axes(scanned, axis) + [axis])
     expect axes.any(axis => {
       outline = seen(scanned, axis)
-      if found.is_folded { faces_both_ways(outline, found) } else { covers_exactly(outline, found) }
+      if faces_both_ways(outline, found) { return found.is_folded }
+      covers_exactly(outline, found)
+        and found.is_folded == is_turned_over(outline, seen(rounded, axis), found)
     })
   }
 }
