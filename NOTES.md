@@ -7,7 +7,9 @@
   another shows far more (see "Other rules"). So about 1 in 100 bow ties on a very rough wall, whose
   relief is a tenth of their width, passes as sound. A lower margin would report more warped faces.
 - Should a face that touches itself other than at a bridge be split as a sound one is? Today it can get
-  a backward hairline that the report doesn't mention.
+  a backward hairline, and is then reported as folded.
+- Which way does a face with no area as scanned face, such as three corners in line? It's taken to face
+  the way that it does once it's rounded, so it's only folded if its triangles then face both ways.
 - Is a face sound if its bridges cut it in two, as a slit does whose tip touches the far side? It
   touches itself only at a bridge's end, but it has no room for two triangles fewer than its corners.
   So it's taken not to be.
@@ -39,6 +41,8 @@
 7. The output appears whole or not at all, and never replaces anything.
 8. The triangles of any other face cover it as it was scanned and nothing else, and face the same
    way, unless it's reported as `folded`. That's before rounding.
+9. No triangle is written facing backward on the grid unless its face is reported as `folded`. That's
+   as seen along the axis by which the face is judged. One that's exactly edge on isn't backward.
 
 ## Other rules
 - A seam is wherever corners name different `vt` lines or photographs, even if the numbers are equal.
@@ -60,8 +64,8 @@
   square and the walls with niches in src/samples.tests, at any angle and begun at any corner, get no
   triangle under 100 steps wide on the default grid.
 - A face that isn't sound is split before it's rounded, as it looks along the axis that shows the
-  most of it. Rounding can then turn over a sliver that's about a step wide. That triangle is kept,
-  and isn't reported.
+  most of it. Rounding can then turn over a sliver that's about a step wide, even if that's the whole
+  face. That triangle is still written, and the face is reported as `folded`.
 - How much an axis shows of a face is its net area there, in which loops that run opposite ways cancel.
   But a bow tie isn't seen edge on for that: another axis is used if, counting both loops, it clearly
   shows over twice as much as a string around the corners would hold along the first.

@@ -44,7 +44,7 @@ Every file is JSON. Pieces, triangles and vertices count from 0, and faces and l
 | piece-00000.json, … | Its `photograph`, its `vertices` as `[x, y, z, u, v]`, and its `triangles` as three indices each. Multiply x, y and z by the grid's step, and u and v by the spot grid's. |
 | manifest.json | The `settings`, and the `pieces` in order, each with its `file`, `photograph`, counts, and box from `low` to `high`. |
 | notes.json | For each note in order, the `note` as it was written, its `triangles` as `[piece, triangle]`, and its `collapsed_faces`. |
-| report.json | Totals, and the faces that `collapsed` (no triangle has any area on the grid), `partly_collapsed` or were `folded` (see NOTES.md). Each has its `face`, `line`, `triangles` and how many are `surviving`. |
+| report.json | Totals, and the faces that `collapsed` (no triangle has any area on the grid), `partly_collapsed` or were `folded` (a triangle faces backward, as scanned or on the grid). Each has its `face`, `line`, `triangles` and how many are `surviving`. |
 
 ## What's proved, and what's tested
 The proofs begin with the model and the notes as they were read, once repeated corners are dropped, and
@@ -65,10 +65,10 @@ Proved:
   cutting found it so. No list has a face twice, and the lines, counts and totals are right.
 - The manifest has each piece's photograph and counts, and the smallest box around its vertices.
 - A face that's found not to be sound is cut into two triangles fewer than it has corners, whose edges
-  add up to its outline. It's folded just if one of them faces backward in the chosen view, so
-  otherwise they cover just that face, twice over where it overlaps itself. That's as it was scanned:
-  rounding can still turn over a sliver. A face that's found to be sound is never folded. Finding which
-  faces are sound, and choosing the view, are only tested.
+  add up to its outline. It's folded just if one of them faces backward in the chosen view, as scanned
+  or on the grid. So otherwise they cover just that face, twice over where it overlaps itself. A face
+  that's found to be sound is never folded. Finding which faces are sound, and choosing the view, are
+  only tested.
 - The output is written only by one call of the library's all-or-nothing save, which is told to
   replace nothing. What that call then does is only tested.
 

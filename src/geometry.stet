@@ -125,6 +125,7 @@ pub fn fullest_views(polygon: [Point]) -> List<View> {
 // Returns another axis only where there's no doubt, since the face can't be sound along it: it has
 // to show over twice as much as a string around the corners would hold along this one.
 fn far_fuller_axis(axis: Axis, area: Area, polygon: [Point]) -> Axis? {
+  if polygon.size == 3 { return none }  // A triangle has no loops.
   var fullest: Axis? = none
   var most = 2.0 * (F64(area.amount.0) * F64(2).powi(64) + F64(area.amount.1))
   for other in 0..3 {
@@ -144,6 +145,12 @@ fn far_fuller_axis(axis: Axis, area: Area, polygon: [Point]) -> Axis? {
 pub fn best_view(polygon: [Point]) -> View {
   fullest_views(polygon).max_by(view => spread_along(view.axis, polygon))
     else panic("some axis shows the most")
+}
+
+// Returns the view in which to judge a face once it's rounded. That's the one that was chosen for
+// it as scanned, unless it has no area there. Then it has no front or back until it's rounded.
+pub fn View.on_grid(self, scanned: [Point], rounded: [Point]) -> View {
+  if area_along(@axis, scanned).amount == (0, 0) { best_view(rounded) } else { self }
 }
 
 pub fn View.flatten(self, polygon: [Point]) -> List<Flat> {

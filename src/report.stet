@@ -10,7 +10,7 @@ pub data Report is Json {
   surviving_triangles: Size,
   collapsed: List<Entry>,  // No triangle of these faces is left.
   partly_collapsed: List<Entry>,
-  folded: List<Entry>,  // These couldn't be split without a triangle facing backward.
+  folded: List<Entry>,  // These have a triangle that faces backward, as scanned or on the grid.
 }
 
 // People count faces from 1, as OBJ counts everything else.

@@ -18,7 +18,8 @@ data Spoke { edge: Edge, visit: Size, is_leaving: Bool }
 pub fn is_sound_counterclockwise(points: [Flat], scanned: [Point]) -> Bool {
   require points.size >= 3 and scanned.size == points.size
 
-  // Most faces are quads, and it's much quicker to look for a diagonal that's inside one.
+  // Most faces are triangles or quads, which have no room for a bridge, and needn't be swept.
+  if points is [a, b, c] { return turn(a, b, c) > 0 }
   if points is [a, b, c, d] {
     return (turn(a, b, c) > 0 and turn(a, c, d) > 0) or (turn(a, b, d) > 0 and turn(b, c, d) > 0)
   }

@@ -10,7 +10,7 @@ import ./sweep { is_sound_counterclockwise }
 // The triangles name the polygon's corners by index, and keep its direction of travel.
 //
 // Their edges always add up to the polygon's outline. So unless one of them faces backward, which
-// is what `is_folded` says, they cover the polygon exactly.
+// is what `is_folded` says, they cover the polygon exactly. That goes for the rounded polygon too.
 pub data Split { triangles: List<[Size; 3]>, is_folded: Bool }
 
 // Is 1 if the edge from `a` to `b` goes from `from` to `to`, and -1 if it goes the other way.
@@ -54,28 +54,25 @@ spec fn has_backward(triangles: [[Size; 3]], points: [Flat]) -> Bool {
 // split by its rounded outline, since that's where its triangles have to fit.
 pub fn split(scanned: [Point], rounded: [Point]) -> Split {
   require scanned.size >= 3 and rounded.size == scanned.size
-  claim if scanned.size == 3 { result == Split { triangles: [[0, 1, 2]], is_folded: false } }
-  claim if scanned.size > 3 {
-    if sound_outline(scanned, rounded) is none {
-      add_up_to_outline(result.triangles, scanned.size)
-        and result.is_folded
-          == has_backward(result.triangles, geometry.best_view(scanned).flatten(scanned))
-    } else {
-      not result.is_folded
-    }
+  claim if scanned.size == 3 { result.triangles == [[0, 1, 2]] }
+  claim if sound_outline(scanned, rounded) is none {
+    view = geometry.best_view(scanned)
+    add_up_to_outline(result.triangles, scanned.size)
+      and result.is_folded
+        == (has_backward(result.triangles, view.flatten(scanned))
+          or has_backward(result.triangles, view.on_grid(scanned, rounded).flatten(rounded)))
+  } else {
+    not result.is_folded
   }
 
-  if scanned.size > 3 and sound_outline(scanned, rounded) is some(points) {
-    triangles = if points.size == 4 {
-      split_quad(points)
-    } else {
-      delaunay.improve(points, cut_sound(points))
-    }
-
-    return Split { triangles, is_folded: false }
+  points = sound_outline(scanned, rounded) else return split_as_scanned(scanned, rounded)
+  triangles = if points.size <= 4 {
+    split_small(points)
+  } else {
+    delaunay.improve(points, cut_sound(points))
   }
 
-  split_as_scanned(scanned)
+  Split { triangles, is_folded: false }
 }
 
 // Returns a face's rounded outline, or none if the face isn't sound, as NOTES.md defines that.
@@ -95,22 +92,28 @@ fn sound_outline(scanned: [Point], rounded: [Point]) -> List<Flat>? {
 
 // Triangles with no area are returned too. Rounding may give one some area, and then it fills what
 // would be a crack beside the next face.
-fn split_as_scanned(polygon: [Point]) -> Split {
-  proved require polygon.size >= 3
+fn split_as_scanned(scanned: [Point], rounded: [Point]) -> Split {
+  proved require scanned.size >= 3 and rounded.size == scanned.size
 
-  if polygon.size == 3 { return Split { triangles: [[0, 1, 2]], is_folded: false } }
-  points = geometry.best_view(polygon).flatten(polygon)
-  triangles = if points.size == 4 { split_quad(points) } else { cut_ears(points) }
-  is_folded = triangles.any(([a, b, c]) => turn(points[a], points[b], points[c]) < 0)
+  view = geometry.best_view(scanned)
+  points = view.flatten(scanned)
+  triangles = if points.size <= 4 { split_small(points) } else { cut_ears(points) }
+  is_folded = any_backward(triangles, points)
+    or any_backward(triangles, view.on_grid(scanned, rounded).flatten(rounded))
   Split { triangles, is_folded }
 }
 
-// Chooses the diagonal whose worse triangle is rounder, since slivers are the first to collapse.
-// For a concave quad, that's the diagonal inside it.
-fn split_quad(points: [Flat]) -> List<[Size; 3]> {
+fn any_backward(triangles: [[Size; 3]], points: [Flat]) -> Bool {
+  triangles.any(([a, b, c]) => turn(points[a], points[b], points[c]) < 0)
+}
+
+// Splits a triangle or a quad. It chooses the diagonal whose worse triangle is rounder, since
+// slivers are the first to collapse. For a concave quad, that's the diagonal inside it.
+fn split_small(points: [Flat]) -> List<[Size; 3]> {
+  proved require 3 <= points.size <= 4
   claim add_up_to_outline(result, points.size)
 
-  [a, b, c, d] = points else panic("a quad has four corners")
+  [a, b, c, d] = points else return [[0, 1, 2]]
   if min(roundness(a, b, c), roundness(a, c, d)) >= min(roundness(a, b, d), roundness(b, c, d)) {
     [[0, 1, 2], [0, 2, 3]]
   } else {
