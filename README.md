@@ -66,9 +66,10 @@ Proved:
 - The manifest has each piece's photograph and counts, and the smallest box around its vertices.
 - A face that's found not to be sound is cut into two triangles fewer than it has corners, whose edges
   add up to its outline. It's folded just if one of them faces backward in the chosen view, as scanned
-  or on the grid. So otherwise they cover just that face, twice over where it overlaps itself. A face
-  that's found to be sound is never folded. Finding which faces are sound, and choosing the view, are
-  only tested.
+  or on the grid. So otherwise they cover just that face, twice over where it overlaps itself.
+- A face that's found to be sound is never folded, and each of its triangles has area and faces forward
+  on the grid, in the chosen view. So no triangle is written facing backward unless its face is
+  reported as folded. Finding which faces are sound, and choosing the view, are only tested.
 - The output is written only by one call of the library's all-or-nothing save, which is told to
   replace nothing. What that call then does is only tested.
 
@@ -76,8 +77,8 @@ Only tested:
 - Reading the model and the notes, handing them on, and writing each record as JSON under the right name.
 - That just the repeated corners are dropped.
 - That the cutting is given a face's own positions, as scanned and as rounded.
-- That a sound face, with bridges or without, keeps all its triangles, which face its way and cover its
-  rounded outline exactly, and that it isn't reported.
+- That a sound face, with bridges or without, gets two triangles fewer than it has corners, which cover
+  its rounded outline exactly, and that it isn't reported.
 - That a sound face gets no hairlines where there's room.
 - That a face which only touches itself isn't called folded, and that a bow tie is, even on an uneven
   wall.

@@ -11,6 +11,23 @@ pub fn turn(a: Flat, b: Flat, c: Flat) -> i128 {
   i128(b.x - a.x) * (c.y - a.y) - i128(b.y - a.y) * (c.x - a.x)
 }
 
+// True if each triangle names three of the points, and turns left.
+pub spec fn all_turn_left(triangles: [[Size; 3]], points: [Flat]) -> Bool {
+  every triangle in triangles { turns_left(triangle[0], triangle[1], triangle[2], points) }
+}
+
+pub spec fn turns_left(a: Int, b: Int, c: Int, points: [Flat]) -> Bool {
+  points.get(a) is some(p)
+    and points.get(b) is some(q)
+    and points.get(c) is some(r)
+    and (q.x - p.x) * (r.y - p.y) > (q.y - p.y) * (r.x - p.x)
+}
+
+// True if the quad runs counterclockwise, and has the diagonal from a to c inside it.
+pub fn holds_diagonal(a: Flat, b: Flat, c: Flat, d: Flat) -> Bool {
+  turn(a, b, c) > 0 and turn(a, c, d) > 0
+}
+
 // Is positive if the angle at b is less than a right angle, and 0 if it is one.
 fn dot(a: Flat, b: Flat, c: Flat) -> i128 {
   i128(a.x - b.x) * (c.x - b.x) + i128(a.y - b.y) * (c.y - b.y)

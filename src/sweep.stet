@@ -3,7 +3,7 @@
 // A line sweeps from left to right, and keeps the edges that it meets in order from the bottom up.
 // Two edges can't cross without first being neighbors there (Shamos and Hoey). Corners with the
 // same x are met from the bottom up, so an upright edge is no special case.
-import ./geometry { Flat, is_spike, turn }
+import ./geometry { Flat, holds_diagonal, is_spike, turn }
 import ./grid { Point }
 
 // An edge of the outline, by its corners, which may be either way round.
@@ -21,7 +21,7 @@ pub fn is_sound_counterclockwise(points: [Flat], scanned: [Point]) -> Bool {
   // Most faces are triangles or quads, which have no room for a bridge, and needn't be swept.
   if points is [a, b, c] { return turn(a, b, c) > 0 }
   if points is [a, b, c, d] {
-    return (turn(a, b, c) > 0 and turn(a, c, d) > 0) or (turn(a, b, d) > 0 and turn(b, c, d) > 0)
+    return holds_diagonal(a, b, c, d) or holds_diagonal(b, c, d, a)
   }
 
   var order: List<Size> = List.filled_by(points.size, corner => corner)

@@ -3,7 +3,9 @@ part proofs/triangulate
 
 import ./boxes { Boxes }
 import ./delaunay
-import ./geometry { Flat, is_spike, roundness, squared_distance, turn }
+import ./geometry {
+  Flat, all_turn_left, holds_diagonal, is_spike, roundness, squared_distance, turn,
+}
 import ./grid { Point }
 import ./sweep { is_sound_counterclockwise }
 
@@ -55,14 +57,14 @@ spec fn has_backward(triangles: [[Size; 3]], points: [Flat]) -> Bool {
 pub fn split(scanned: [Point], rounded: [Point]) -> Split {
   require scanned.size >= 3 and rounded.size == scanned.size
   claim if scanned.size == 3 { result.triangles == [[0, 1, 2]] }
-  claim if sound_outline(scanned, rounded) is none {
+  claim if sound_outline(scanned, rounded) is some(points) {
+    all_turn_left(result.triangles, points) and not result.is_folded
+  } else {
     view = geometry.best_view(scanned)
     add_up_to_outline(result.triangles, scanned.size)
       and result.is_folded
         == (has_backward(result.triangles, view.flatten(scanned))
           or has_backward(result.triangles, view.on_grid(scanned, rounded).flatten(rounded)))
-  } else {
-    not result.is_folded
   }
 
   points = sound_outline(scanned, rounded) else return split_as_scanned(scanned, rounded)
@@ -77,7 +79,13 @@ pub fn split(scanned: [Point], rounded: [Point]) -> Split {
 
 // Returns a face's rounded outline, or none if the face isn't sound, as NOTES.md defines that.
 fn sound_outline(scanned: [Point], rounded: [Point]) -> List<Flat>? {
-  claim if result is some(points) { points.size == rounded.size }
+  claim if result is some(points) {
+    points.size == rounded.size and (points.size > 4 or has_left_turning_split(points))
+  }
+
+  claim if result is some(points) {
+    any view in geometry.fullest_views(scanned) { points == view.flatten(rounded) }
+  }
 
   for view in geometry.fullest_views(scanned) {
     points = view.flatten(rounded)
@@ -107,18 +115,21 @@ fn any_backward(triangles: [[Size; 3]], points: [Flat]) -> Bool {
   triangles.any(([a, b, c]) => turn(points[a], points[b], points[c]) < 0)
 }
 
-// Splits a triangle or a quad. It chooses the diagonal whose worse triangle is rounder, since
-// slivers are the first to collapse. For a concave quad, that's the diagonal inside it.
+// Splits a triangle or a quad. Unless just one diagonal is inside, it chooses the one whose worse
+// triangle is rounder, since slivers are the first to collapse.
 fn split_small(points: [Flat]) -> List<[Size; 3]> {
   proved require 3 <= points.size <= 4
   claim add_up_to_outline(result, points.size)
+  claim if has_left_turning_split(points) { all_turn_left(result, points) }
 
   [a, b, c, d] = points else return [[0, 1, 2]]
-  if min(roundness(a, b, c), roundness(a, c, d)) >= min(roundness(a, b, d), roundness(b, c, d)) {
-    [[0, 1, 2], [0, 2, 3]]
+  is_from_a = if holds_diagonal(a, b, c, d) != holds_diagonal(b, c, d, a) {
+    holds_diagonal(a, b, c, d)
   } else {
-    [[0, 1, 3], [1, 2, 3]]
+    min(roundness(a, b, c), roundness(a, c, d)) >= min(roundness(a, b, d), roundness(b, c, d))
   }
+
+  if is_from_a { [[0, 1, 2], [0, 2, 3]] } else { [[0, 1, 3], [1, 2, 3]] }
 }
 
 // The part of a polygon that's left, as a doubly linked list of its corners.
@@ -136,6 +147,7 @@ type Ring {
     and @is_cut.size == @points.size
   claim @is_cut.count(is_cut => is_cut) == @triangles.size <= @points.size - 2
   claim @triangles.all(([a, b, c]) => max(a, max(b, c)) < @points.size)
+  claim if @is_sound { all_turn_left(@triangles, @points) }
   claim every corner in 0..@points.size {
     @is_cut[corner] or is_linked(corner, @before, @after, @is_cut)
   }
@@ -191,6 +203,7 @@ fn cut_ears(points: [Flat]) -> List<[Size; 3]> {
 
 fn cut_sound(points: [Flat]) -> List<[Size; 3]> {
   proved require points.size >= 3
+  claim all_turn_left(result, points)
 
   var ring = Ring(points, is_sound: true)
   ring.cut_rounds()
@@ -242,6 +255,8 @@ fn Ring.cut_round(edit self, candidates: [Size]) -> List<Size> {
 
 // A spike has no inside, so the corners along it could pass for ears. It has to go at once.
 fn Ring.cut_spikes(edit self, take suspects: List<Size>) {
+  proved require not @is_sound
+
   while not @is_done() and suspects.pop() is some(corner) {
     (before, after) = (@before[corner], @after[corner])
     if not @is_cut[corner] and is_spike(@points[before], @points[corner], @points[after]) {
@@ -253,6 +268,8 @@ fn Ring.cut_spikes(edit self, take suspects: List<Size>) {
 
 fn Ring.cut(edit self, corner: Size) {
   proved require @is_cut.get(corner) == false and not @is_done()
+  proved require not @is_sound
+    or geometry.turns_left(@before[corner], corner, @after[corner], @points)
   claim @is_cut == (old @is_cut).with_item_at(corner, true)
 
   (before, after) = (@before[corner], @after[corner])

@@ -33,3 +33,12 @@ proof fn no_three_left(is_cut: [Bool], a: Int, b: Int, c: Int) {
   require is_cut.get(a) == false, is_cut.get(b) == false, is_cut.get(c) == false
   claim a == b or b == c or c == a
 }
+
+// True of a triangle that turns left, and of a quad that has a diagonal between two such triangles.
+spec fn has_left_turning_split(points: [Flat]) -> Bool {
+  if points.size == 3 {
+    all_turn_left([[0, 1, 2]], points)
+  } else {
+    all_turn_left([[0, 1, 2], [0, 2, 3]], points) or all_turn_left([[0, 1, 3], [1, 2, 3]], points)
+  }
+}
