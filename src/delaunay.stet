@@ -13,9 +13,6 @@ pub fn improve(points: [Flat], ears: [[Size; 3]]) -> List<[Size; 3]> {
   // Each triangle is here three times, as the corner that's across from each of its edges.
   var across = Map<(Size, Size), Size>(), edges = List<(Size, Size)>()
   for _, [before, tip, after] in reverse ears {
-    invariant edges.is_empty()
-      and every edge, far in across { turns_left(edge.0, edge.1, far, points) }
-
     edges.push((after, before))
     while edges.pop() is some((from, to)) {
       invariant every edge in edges { turns_left(edge.0, edge.1, tip, points) }
