@@ -298,6 +298,26 @@ test "bad input is refused, and nothing is written" with scenarios {
   })
 }
 
+test "a model that was cut short in its last line is refused, and nothing is written"
+    with scenarios {
+  with_tool(() => {
+    write_file("cut.obj", "{square}f 1/1 2/2 3/3")
+    expect run_command("cut.obj out") == refusal(
+      1,
+      "cut.obj:9: the last line has no ending, so the file may have been cut short."
+        + " If it's whole, end the line",
+    )
+    expect read_file("out/manifest.json") is none
+  })
+}
+
+test "a last comment needs no ending" with scenarios {
+  with_tool(() => {
+    text = "{square}f 1/1 2/2 3/3 4/4\n# End of File"
+    expect_unreported(text, "", "1 face became 2 triangles in 1 piece")
+  })
+}
+
 test "nothing is ever replaced" with scenarios {
   with_tool(() => {
     expect run_command("wall.obj wall.obj")
