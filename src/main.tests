@@ -311,6 +311,42 @@ test "a model that was cut short in its last line is refused, and nothing is wri
   })
 }
 
+// Each line, and how much of it is only blanks or a comment. A # in a name isn't a comment.
+const lines_to_cut: List<(Text, Size)> = [
+  ("v 0 0 0", 0),
+  ("v 1 0 0 # door", 0),
+  (" \tv 0 1 0.25", 2),
+  ("vt 0 0", 0),
+  ("f 1/1 2/1 3/1 ", 0),
+  ("  # f 1/1", 9),
+  ("usemtl \\", 0),
+  ("#1", 0),
+  ("f 3/1 2/1 \\", 0),
+  ("-3/1", 0),
+]
+
+test "a model that's cut within any statement is refused, whatever its line endings"
+    with scenarios {
+  (ending, mark) = (each("\n", "\r\n", "\r"), each("", "\u{feff}"))
+  with_tool(() => {
+    var whole: Text = mark
+    for at, (line, harmless) in lines_to_cut {
+      for size in 1..=line.size {
+        write_file("cut.obj", whole + line[..size])
+        run = run_command("cut.obj out-{at}-{size}")
+        is_refused =
+          run.stderr.starts_with("scanpieces: cut.obj:{at + 1}: the last line has no ending")
+        expect is_refused == (size > harmless)
+        expect if is_refused { run.exit_code == 1 } else { (run.exit_code == 0) == (at > 4) }
+      }
+
+      whole.add("{line}{ending}")
+    }
+
+    expect_unreported(whole, "", "2 faces became 2 triangles in 2 pieces")
+  })
+}
+
 test "a last comment needs no ending" with scenarios {
   with_tool(() => {
     text = "{square}f 1/1 2/2 3/3 4/4\n# End of File"
