@@ -17,8 +17,6 @@
   have the same numbers as scanned, whichever lines they're on.
 - Should a face that laps over itself, like a ribbon laid in a loop, be reported? None of its triangles
   faces backward, so today it isn't, and the overlap is covered twice.
-- Should a model be refused if its last line has no ending? Today it's read, so a file that was cut
-  short can convert without a warning, even with a wrong last corner.
 - Should `usemap` or a new `mtllib` start a new photograph? Today they're ignored, so faces that differ
   only in those share vertices.
 - Should numbers above 2^53 be refused? They're written exactly, but a JavaScript viewer would round

@@ -33,6 +33,10 @@ A model of 20 million triangles (1.2 GB) took 24 seconds and 3 GB of memory.
 The **model** is a Wavefront OBJ file. `v` gives a position, `vt` a spot, `f` a face of
 `position/spot` corners, and `usemtl` names the photograph for the faces after it.
 
+A model is refused if its last line has no ending, and holds anything but blanks or a comment, since
+the file may have been cut short. If it's whole, end the line. A cut between two lines can't be
+noticed, and nor can one that leaves only blanks or a comment on the last line.
+
 The **notes** are a JSON list of objects. Each has `faces`, which counts the model's `f` statements
 from 1, and any other fields that you like.
 
@@ -75,7 +79,7 @@ Proved:
 
 Only tested:
 - Reading the model and the notes, handing them on, and writing each record as JSON under the right name.
-- That just the repeated corners are dropped.
+- That just the repeated corners are dropped, and that a model which is cut within a statement is refused.
 - That the cutting is given a face's own positions, as scanned and as rounded.
 - That a sound face, with bridges or without, gets two triangles fewer than it has corners, which cover
   its rounded outline exactly, and that it isn't reported.

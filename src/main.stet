@@ -5,6 +5,7 @@ import cli
 import file_trees
 import io
 import json
+import streams
 import system
 import ./conversion { Conversion }
 import ./documents { PieceFile, Settings }
@@ -52,7 +53,8 @@ data Failure { trouble: Trouble, message: Text }
 fn read_model(file: cli.File) -> Model {
   var reader = obj.Reader.new()
   {
-    io.reader(file.path()).each_line(line => reader.add_line(line))
+    var input = io.reader(file.path()), lines = streams.LineReader.new(system.no_limit)
+    while lines.next(() => input.next()) { reader.add_line(lines.line_with_ending()) }
     reader.finish()
   } catch e {
     fail match e {
@@ -61,6 +63,7 @@ fn read_model(file: cli.File) -> Model {
         message: "{file.text()}:{invalid.line}: {invalid.problem.message}",
       }
       io.Error(reason) => Failure { trouble: :unusable_path, message: reason.unquoted() }
+      streams.LineTooLong(_) => panic("a line may be any length")
     }
   }
 }

@@ -26,15 +26,16 @@ const two_squares = """
   usemtl east
   f 1/1 2/2 3/3 4/4
   f 2/5 5/6 6/7 3/8
+
   """
 
 // On a grid of 0.1, face 3 collapses and face 4 loses half. Face 5 is a bow tie.
 const flawed_faces = """
-
   v 2.01 0 0
   f 5/6 7/6 6/7
   f 2/5 5/6 7/6 6/7
   f 1/1 3/3 2/2 4/4
+
   """
 
 fn with_tool(scene: fn()) {
@@ -68,7 +69,7 @@ test "a seam stays open between equal `vt` lines, and between photographs" with 
   with_tool(() => {
     write_file(
       "seam.obj",
-      "v 0 0 0\nv 1 0 0\nv 1 1 0\nv 0 1 0\nvt 0 0\nvt 0 0\nf 1/1 2/1 3/1\n{second_face}",
+      "v 0 0 0\nv 1 0 0\nv 1 1 0\nv 0 1 0\nvt 0 0\nvt 0 0\nf 1/1 2/1 3/1\n{second_face}\n",
     )
     expect run_command("seam.obj out").exit_code == 0
     manifest = json.decode<documents.Manifest>(read_file("out/manifest.json") else "")
@@ -247,7 +248,7 @@ test "a grid that's too coarse for anything gives a report and no pieces" with s
 
 test "notes follow their faces into the pieces, and keep what the scholars wrote" with scenarios {
   with_tool(() => {
-    write_file("flawed.obj", two_squares + "\nv 2.01 0 0\nf 5/6 7/6 6/7")
+    write_file("flawed.obj", two_squares + "v 2.01 0 0\nf 5/6 7/6 6/7\n")
     write_file(
       "notes.json",
       `[{"text":"𓂀","faces":[3,2,1,2],"by":{"n":1.50}},{"faces":[2]},{"faces":[3]},{"faces":[]}]`,
@@ -286,7 +287,7 @@ test "notes that don't fit the model are refused" with scenarios {
 
 test "bad input is refused, and nothing is written" with scenarios {
   with_tool(() => {
-    write_file("bad.obj", two_squares + "\nf 1/1 2/2 9/1\n")
+    write_file("bad.obj", two_squares + "f 1/1 2/2 9/1\n")
     expect run_command("bad.obj out")
       == refusal(1, "bad.obj:18: a corner names a position that no earlier line gives")
     expect run_command("gone.obj out") == refusal(2, "gone.obj: no such file or folder")

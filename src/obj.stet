@@ -12,6 +12,7 @@ pub table Problem   | message: Str {
   bad_photograph    | "the photograph's name isn't UTF-8"
   unknown_statement | "this isn't a statement of a polygon model in OBJ format"
   unfinished_line   | "the file ends in the middle of a continued line"
+  cut_short         | "the last line has no ending, so the file may have been cut short. If it's whole, end the line"
   too_many          | "the model has over 2^32 positions, spots or faces"
   no_faces          | "the model has no faces"
 }
@@ -22,6 +23,8 @@ pub data Invalid { line: Int, problem: Problem }
 const ignored: List<Text> = [
   "vn", "vp", "g", "o", "s", "mg", "l", "p", "mtllib", "maplib", "usemap",
 ]
+
+const byte_order_mark = "\u{feff}"
 
 pub type Reader {
   model: Model = Model {},
@@ -34,15 +37,28 @@ pub type Reader {
 
 pub fn Reader.new() -> Reader { Reader {} }
 
-// Takes the text up to an LF. A bare CR ends a line too, or a comment could swallow a face.
+// Takes the text up to and including an LF, or else the rest of the file. A bare CR ends a line
+// too, or a comment could swallow a face.
 pub fn Reader.add_line(edit self, text: [u8]) {
-  for line in text.trim_end().split('\r') { @add_one_line(line) }
+  var rest = text.trim_end()
+  is_ended = text[rest.size..].any(byte => byte is '\n' | '\r')
+  if @lines_read == 0 { rest = rest.strip_prefix(byte_order_mark) else rest }
+  while rest.cut('\r') is (line, some(later)) {
+    @add_one_line(line, is_ended: true)
+    rest = later
+  }
+
+  @add_one_line(rest, is_ended)
 }
 
-fn Reader.add_one_line(edit self, line: [u8]) {
+fn Reader.add_one_line(edit self, line: [u8], is_ended: Bool) {
   @lines_read += 1
   if @continued.is_empty() { @statement_line = @lines_read }
   text = without_comment(line.trim(), @continued)
+  if not is_ended and not text.is_empty() {
+    fail Invalid { line: @lines_read, problem: :cut_short }
+  }
+
   if text.strip_suffix("\\") is some(start) {
     @continued.extend(start)
     @continued.push(' ')

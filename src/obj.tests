@@ -145,7 +145,7 @@ fn either_way(index: Int, count: Int, edit rng: random.Rng) -> Int {
 
 test "a photograph's name that isn't UTF-8 is refused, since mending it could join two photographs" {
   var reader = Reader.new()
-  expect reader.add_line(concat(["usemtl wall", [0xe9]])) fails Invalid {
+  expect reader.add_line(concat(["usemtl wall", [0xe9], "\n"])) fails Invalid {
     line: 1,
     problem: :bad_photograph,
   }

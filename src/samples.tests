@@ -2,9 +2,10 @@
 import ./model { Model }
 import ./obj
 
+// The last line needn't be ended here.
 pub fn read_model(text: Str) -> Model {
   var reader = obj.Reader.new()
-  for line in text.lines() { reader.add_line(line) }
+  for line in text.lines() { reader.add_line("{line}\n") }
   reader.finish()
 }
 
