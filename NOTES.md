@@ -1,26 +1,13 @@
 # Notes
 
 ## Open questions
-- Two axes can show exactly as much of a face, as on a wall at 45°. Is it enough for the face to be
-  sound along one of them? It's taken to be, and the first such axis of x, y and z is used.
-- Which axis shows the most of a face that crosses itself? It's the one with the most net area, unless
-  another shows far more (see "Other rules"). So about 1 in 100 bow ties on a very rough wall, whose
-  relief is a tenth of their width, passes as sound. A lower margin would report more warped faces.
-- Should a face that touches itself other than at a bridge be split as a sound one is? Today it can get
-  a backward hairline, and is then reported as folded.
-- Which way does a face with no area as scanned face, such as three corners in line? It's taken to face
-  the way that it does once it's rounded, so it's only folded if its triangles then face both ways.
 - Is a face sound if its bridges cut it in two, as a slit does whose tip touches the far side? It
   touches itself only at a bridge's end, but it has no room for two triangles fewer than its corners.
   So it's taken not to be.
 - Is a narrow gap a bridge if rounding closes it? It's taken not to be: a bridge's positions have to
   have the same numbers as scanned, whichever lines they're on.
-- Should a face that laps over itself, like a ribbon laid in a loop, be reported? None of its triangles
-  faces backward, so today it isn't, and the overlap is covered twice.
-- Should `usemap` or a new `mtllib` start a new photograph? Today they're ignored, so faces that differ
-  only in those share vertices.
-- Should numbers above 2^53 be refused? They're written exactly, but a JavaScript viewer would round
-  them. That takes a grid finer than 0.0000005, and coordinates of at least 9e7.
+- Which way does a face with no area as scanned face, such as three corners in line? It's taken to face
+  the way that it does once it's rounded, so it's only folded if its triangles then face both ways.
 
 ## Rules that must always hold
 1. No piece has more vertices than the limit.
@@ -35,7 +22,8 @@
    and at their ends. A *bridge* is a side that the outline walks once each way between the same two
    positions, with the face on both sides of it. Bridges may join end to end, or end at the same
    corner, and each visit to an end counts as a corner. All this is as seen along the axis that shows
-   the most of the scanned face.
+   the most of the scanned face. Where axes tie, sound along one of them is enough, and the first such
+   axis of x, y and z is used.
 7. The output appears whole or not at all, and never replaces anything.
 8. The triangles of any other face cover it as it was scanned and nothing else, and face the same
    way, unless it's reported as `folded`. That's before rounding.
@@ -53,6 +41,7 @@
 - A photograph is known by its `usemtl` name, which is "" before the first. Material files aren't read.
 - A line ends with LF, CR LF or CR. One whose statement ends in `\` goes on to the next, even if that's
   the end of a name. A `usemtl` name may contain `#`, so it can't be followed by a comment.
+- A last line with no ending is refused with its own number, even if it continues a statement.
 - Normals, colors, groups, lines and points are dropped. Any other unknown statement is refused, and
   so is a model with no faces.
 - Coordinates must be within ±4e9, and are read to a billionth. A step has at most 8 decimal places.
@@ -67,8 +56,8 @@
 - How much an axis shows of a face is its net area there, in which loops that run opposite ways cancel.
   But a bow tie isn't seen edge on for that: another axis is used if, counting both loops, it clearly
   shows over twice as much as a string around the corners would hold along the first.
-- A face that can't be split without a triangle facing backward, such as a bow tie,
-  is still converted, and is reported as `folded`.
+- A face that can't be split without a triangle facing backward, such as a bow tie, is still
+  converted, and is reported as `folded`.
 - A piece is on one photograph. It may hold nearby parts that don't touch, but not distant ones: it
   crosses a gap about as wide as a full piece of its triangles would be, and no wider.
 - A note that names a face which doesn't exist is refused. One whose faces all collapsed is kept, with

@@ -50,6 +50,12 @@ Every file is JSON. Pieces, triangles and vertices count from 0, and faces and l
 | notes.json | For each note in order, the `note` as it was written, its `triangles` as `[piece, triangle]`, and its `collapsed_faces`. |
 | report.json | Totals, and the faces that `collapsed` (no triangle has any area on the grid), `partly_collapsed` or were `folded` (a triangle faces backward, as scanned or on the grid). Each has its `face`, `line`, `triangles` and how many are `surviving`. |
 
+## Limits
+- About 1 in 100 bow ties on a very rough wall, with relief a tenth of their width, passes as sound.
+- A face that laps over itself may be covered twice, unreported, and one that touches itself other than at a bridge may get hairlines.
+- Only `usemtl` starts a photograph, so faces that differ only in `usemap` or `mtllib` share vertices.
+- Numbers above 2^53 are written exactly, but a JavaScript viewer would round them.
+
 ## What's proved, and what's tested
 The proofs begin with the model and the notes as they were read, once repeated corners are dropped, and
 end with the records that are then written as JSON. src/conversion.stet joins them up. They cover any run that finishes.
