@@ -6,8 +6,9 @@
   So it's taken not to be.
 - Is a narrow gap a bridge if rounding closes it? It's taken not to be: a bridge's positions have to
   have the same numbers as scanned, whichever lines they're on.
-- Which way does a face with no area as scanned face, such as three corners in line? It's taken to face
-  the way that it does once it's rounded, so it's only folded if its triangles then face both ways.
+- Which side is the back of a face that has no area as scanned, such as three corners in line? It's
+  taken to face the way that it does once it's rounded, so it's only folded if its triangles then face
+  both ways.
 
 ## Rules that must always hold
 1. No piece has more vertices than the limit.

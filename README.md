@@ -58,7 +58,8 @@ Every file is JSON. Pieces, triangles and vertices count from 0, and faces and l
 
 ## What's proved, and what's tested
 The proofs begin with the model and the notes as they were read, once repeated corners are dropped, and
-end with the records that are then written as JSON. src/conversion.stet joins them up. They cover any run that finishes.
+end with the records that are then written as JSON. src/conversion.stet joins them up. They cover any
+run that finishes.
 
 Proved:
 - No piece has more vertices than the limit.
@@ -85,7 +86,7 @@ Proved:
 
 Only tested:
 - Reading the model and the notes, handing them on, and writing each record as JSON under the right name.
-- That just the repeated corners are dropped, and that a model which is cut within a statement is refused.
+- That just the repeated corners are dropped, and that a statement with no line ending is refused.
 - That the cutting is given a face's own positions, as scanned and as rounded.
 - That a sound face, with bridges or without, gets two triangles fewer than it has corners, which cover
   its rounded outline exactly, and that it isn't reported.
