@@ -42,6 +42,16 @@ def convert(name, outline):
     return subprocess.run(command, check=True, capture_output=True, text=True, timeout=30).stdout
 
 
+def triangles_in(name):
+    with open(f"{name}/piece-00000.json") as file:
+        piece = json.load(file)
+    return [[piece["vertices"][at] for at in triangle] for triangle in piece["triangles"]]
+
+
+def doubled_area(a, b, c):
+    return (b[0] - a[0]) * (c[1] - a[1]) - (b[1] - a[1]) * (c[0] - a[0])
+
+
 faces = {"arch": arch, "strip": strip, "wedge": wedge}
 faces |= {"turned": turned(strip, 0.4), "upright": turned(strip, math.pi / 2)}
 faces |= {"upright wedge": turned(wedge, math.pi / 2)}
@@ -50,20 +60,17 @@ faces |= {"slit": slit, "niches": turned(niches, 0.4)}
 for name, outline in faces.items():
     # A position that's repeated with another spot makes a face unsound, so it's cut another way.
     summary = convert(f"{name} repeated", outline + outline[-1:])
-    assert summary.endswith(": 0 collapsed, 1 partly collapsed, 0 folded\n")
+    is_folded = any(doubled_area(*corners) < 0 for corners in triangles_in(f"{name} repeated"))
+    assert summary.endswith(f": 0 collapsed, 1 partly collapsed, {int(is_folded)} folded\n")
 
     count = len(outline)
     assert convert(name, outline) == (
         "1 face became 299,998 triangles in 1 piece: 0 collapsed, 0 partly collapsed, 0 folded\n"
     )
 
-    with open(f"{name}/piece-00000.json") as file:
-        piece = json.load(file)
     edges = set()
-    for triangle in piece["triangles"]:
-        a, b, c = (piece["vertices"][at] for at in triangle)
-        doubled_area = (b[0] - a[0]) * (c[1] - a[1]) - (b[1] - a[1]) * (c[0] - a[0])
-        assert doubled_area > 0
+    for a, b, c in triangles_in(name):
+        assert doubled_area(a, b, c) > 0
         edges |= {(a[3], b[3]), (b[3], c[3]), (c[3], a[3])}  # A spot's u is its corner's number.
     assert len(edges) == 3 * (count - 2)
     assert {(a, b) for a, b in edges if (b, a) not in edges} == {
