@@ -1,9 +1,12 @@
 #!/usr/bin/env python3
 """Converts single faces of 300,000 corners in good time, and checks that the sound ones are whole."""
+import gc
 import json
 import math
 import os
 import subprocess
+
+gc.disable()  # Nothing here has cycles, and looking for them takes much of the time.
 
 HALF = 150_000
 
