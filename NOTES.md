@@ -1,14 +1,8 @@
 # Notes
 
 ## Open questions
-- Is a face sound if its bridges cut it in two, as a slit does whose tip touches the far side? It
-  touches itself only at a bridge's end, but it has no room for two triangles fewer than its corners.
-  So it's taken not to be.
-- Is a narrow gap a bridge if rounding closes it? It's taken not to be: a bridge's positions have to
-  have the same numbers as scanned, whichever lines they're on.
-- Which side is the back of a face that has no area as scanned, such as three corners in line? It's
-  taken to face the way that it does once it's rounded, so it's only folded if its triangles then face
-  both ways.
+- Does another piece *share* a vertex if it has the same whole numbers from a different `v` line? It's
+  taken to, since a copy is judged by the numbers written. So such a vertex stays.
 
 ## Rules that must always hold
 1. No piece has more vertices than the limit.
@@ -30,8 +24,24 @@
    way, unless it's reported as `folded`. That's before rounding.
 9. No triangle is written facing backward on the grid unless its face is reported as `folded`. That's
    as seen along the axis by which the face is judged. One that's exactly edge on isn't backward.
+10. Whichever pieces are shown full and whichever coarse, no crack opens, and no seam is merged. A
+    coarse copy's vertices are some of its piece's, with the same five numbers, and none is merged or
+    unused. It keeps every vertex and edge that lies on the piece's outline, a hole, a seam or a note's
+    border, or that another piece shares. It opens no hole, and closes none.
+11. No point of the wall or its paint moves by more than the `--coarse` distance. Every point of a
+    piece, not only each vertex, is at most that far from a point of the copy that shows the same spot
+    of the photograph. That's judged by the whole numbers written, times their steps.
+12. Every triangle of a copy has area. At each of its corners, it faces less than a right angle away
+    from at least one of the full piece's triangles at that vertex.
+13. A note marks the same part of the wall, coarse or full, within the same border. No triangle of a
+    copy lies partly in a note, even where notes overlap.
 
 ## Other rules
+- A face isn't sound if its bridges cut it in two, as a slit does whose tip touches the far side.
+- A narrow gap that only rounding closes isn't a bridge. A bridge's positions have to have the same
+  numbers as scanned, whichever lines they're on.
+- A face with no area as scanned, such as three corners in line, faces the way that it does once it's
+  rounded. So it's only folded if its triangles then face both ways.
 - A seam is wherever corners name different `vt` lines or photographs, even if the numbers are equal.
   A model that repeats its `vt` lines for every face therefore gets no shared vertices.
 - A corner is a *repeat* if its position and spot have the same numbers, as scanned, as the corner
@@ -63,3 +73,11 @@
   crosses a gap about as wide as a full piece of its triangles would be, and no wider.
 - A note that names a face which doesn't exist is refused. One whose faces all collapsed is kept, with
   a warning. Collapsed faces don't change the exit code, even if nothing is left.
+- `--coarse` changes nothing in the full pieces, notes.json or report.json, and the same input always
+  gives the same copies.
+- A vertex that rules 10 to 13 don't need should leave the copy, though a copy needn't have the fewest
+  triangles possible. One stays where the surface branches or touches itself, or where the photograph
+  is folded or has no area.
+- Take a wall of 1 mm squares, carved to a depth of 2 mm × sin(x / 9 mm) × sin(y / 7 mm), with a seam
+  every 40 mm each way. `--coarse 0.0005` leaves at most a tenth of its triangles. Four million
+  triangles of it, or of a flat wall with no seams, take about a minute at most.
