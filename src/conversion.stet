@@ -13,6 +13,7 @@ import ./triangulate { Split }
 pub type Conversion {
   pub readonly surface: Surface,
   pub readonly pieces: List<Piece>,
+  pub readonly copies: List<Piece>,  // This is empty without `--coarse`.
   pub readonly manifest: Manifest,
   pub readonly notes: List<Remapped>,
   pub readonly report: Report,
@@ -66,9 +67,10 @@ pub fn Conversion.of(take model: Model, attached: [Note], settings: Settings) ->
   rounded = Surface.of(model, settings.grid, settings.spot_grid)
   drop(model)  // The pieces need its memory.
   pieces = grow.pieces(rounded, settings.max_vertices)
+  copies: List<Piece> = if settings.coarse is none { [] } else { pieces }
   remapped = notes.remap(attached, pieces)
   findings = Report.of(rounded)
-  manifest = Manifest.of(rounded, pieces, settings)
+  manifest = Manifest.of(rounded, pieces, copies, settings)
   prove every face: u32 {
     if face < scan.faces.size {
       accounts_for(
@@ -84,7 +86,7 @@ pub fn Conversion.of(take model: Model, attached: [Note], settings: Settings) ->
     follow_face(rounded, pieces, findings, split_face(scan, face, rounded.positions), scan, face)
   }
 
-  Conversion { surface: rounded, pieces, manifest, notes: remapped, report: findings }
+  Conversion { surface: rounded, pieces, copies, manifest, notes: remapped, report: findings }
 }
 
 // True if the triangles that are marked with this face are the ones that were cut from it and have

@@ -58,7 +58,9 @@ fn vertex(surface: Surface, corner: Corner) -> Vertex {
 
 pub fn piece_name(number: Size) -> Text { "piece-{number.zero_pad(5)}.json" }
 
-pub data Settings { max_vertices: VertexLimit, grid: Step, spot_grid: Step }
+pub fn copy_name(number: Size) -> Text { "coarse-{number.zero_pad(5)}.json" }
+
+pub data Settings { max_vertices: VertexLimit, grid: Step, spot_grid: Step, coarse: Step? = none }
 
 pub data Manifest is Json { settings: Settings, pieces: List<Listing> }
 
@@ -71,9 +73,18 @@ pub data Listing {
   triangles: Size,
   low: [Int; 3],
   high: [Int; 3],
+  coarse: CopyListing?,
 }
 
-pub fn Manifest.of(surface: Surface, pieces: [Piece], settings: Settings) -> Manifest {
+pub data CopyListing { file: Text, vertices: Size, triangles: Size }
+
+// `copies` has each piece's coarse copy, or is empty if none were asked for.
+pub fn Manifest.of(
+  surface: Surface,
+  pieces: [Piece],
+  copies: [Piece],
+  settings: Settings,
+) -> Manifest {
   claim result.settings == settings and result.pieces.size == pieces.size
   claim every number, piece in pieces {
     result.pieces[number].file == piece_name(number)
@@ -82,7 +93,24 @@ pub fn Manifest.of(surface: Surface, pieces: [Piece], settings: Settings) -> Man
 
   Manifest {
     settings,
-    pieces: List.filled_by(pieces.size, number => listing(surface, pieces[number], number)),
+    pieces: List.filled_by(pieces.size, number => {
+      coarse = copies.get(number).map(piece => copy_listing(piece, number))
+      listing(surface, pieces[number], number, coarse)
+    }),
+  }
+}
+
+pub fn Manifest.coarse_summary(self) -> Text {
+  coarse = @pieces.filter_map(listed => listed.coarse).sum(listed => listed.triangles)
+  full = @pieces.sum(listed => listed.triangles)
+  "coarse triangles: {coarse.with_commas()} of {full.with_commas()}"
+}
+
+fn copy_listing(piece: Piece, number: Size) -> CopyListing {
+  CopyListing {
+    file: copy_name(number),
+    vertices: piece.vertices.size,
+    triangles: piece.triangles.size,
   }
 }
 
@@ -100,7 +128,7 @@ pub spec fn describes(listed: Listing, file: PieceFile) -> Bool {
     }
 }
 
-fn listing(surface: Surface, piece: Piece, number: Size) -> Listing {
+fn listing(surface: Surface, piece: Piece, number: Size, take coarse: CopyListing?) -> Listing {
   claim result.file == piece_name(number)
   claim if PieceFile.of(surface, piece) returns file { describes(result, file) }
 
@@ -112,6 +140,7 @@ fn listing(surface: Surface, piece: Piece, number: Size) -> Listing {
     triangles: piece.triangles.size,
     low,
     high,
+    coarse,
   }
 }
 

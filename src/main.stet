@@ -36,10 +36,15 @@ data Options {
   max_vertices: VertexLimit = 65_535,  // the most vertices in one piece
   grid: Step = 0.0001,                 // the grid's step for positions, in the model's units
   spot_grid: Step = 0.00001,           // the grid's step for spots, where a photograph is 1 wide
+  coarse: Step?,                       // add a coarse copy of each piece, at most this far from it
 }
 
 Options is cli.Cli {
-  model as "MODEL", out as "OUT", grid as "--grid STEP", spot_grid as "--spot-grid STEP"
+  model as "MODEL"
+  out as "OUT"
+  grid as "--grid STEP"
+  spot_grid as "--spot-grid STEP"
+  coarse as "--coarse DISTANCE"
 }
 
 table Trouble   | exit_code: u8 {
@@ -129,6 +134,11 @@ fn save(out: cli.File, converted: Conversion) {
       add_file(edit tree, documents.piece_name(number), json.encode(file))
     }
 
+    for number, piece in converted.copies {
+      file = PieceFile.of(converted.surface, piece)
+      add_file(edit tree, documents.copy_name(number), json.encode(file))
+    }
+
     add_file(edit tree, "manifest.json", json.encode(converted.manifest))
     add_file(edit tree, "notes.json", json.encode(converted.notes))
     add_file(edit tree, "report.json", json.encode(converted.report))
@@ -142,6 +152,7 @@ fn run(options: Options) {
     settings.max_vertices == options.max_vertices
       and settings.grid == options.grid
       and settings.spot_grid == options.spot_grid
+      and settings.coarse == options.coarse
   }
 
   claim if succeeds { file_trees.save_tree_with returned _ }
@@ -158,12 +169,14 @@ fn run(options: Options) {
     max_vertices: options.max_vertices,
     grid: options.grid,
     spot_grid: options.spot_grid,
+    coarse: options.coarse,
   }
 
   converted = Conversion.of(model, attached, settings)
   save(options.out, converted)
   warn_of_lost_notes(converted.notes)
   Console.print(converted.report.summary(converted.pieces.size))
+  if options.coarse is not none { Console.print(converted.manifest.coarse_summary()) }
 }
 
 fn main() -> u8 {

@@ -355,6 +355,56 @@ test "a last comment needs no ending" with scenarios {
   })
 }
 
+test "each piece gets a coarse copy, which the manifest lists" with scenarios {
+  with_tool(() => {
+    expect run_command("wall.obj out --max-vertices 4 --coarse 0.01").stdout
+      .ends_with(" 0 folded\ncoarse triangles: 4 of 4\n")
+    expect read_file("out/manifest.json")
+      == `{"settings":{"max_vertices":4,"grid":0.00010000,"spot_grid":0.00001000,`
+        + `"coarse":0.01000000},"pieces":[`
+        + `{"file":"piece-00000.json","photograph":"east","vertices":4,"triangles":2,`
+        + `"low":[0,0,0],"high":[10400,10000,0],`
+        + `"coarse":{"file":"coarse-00000.json","vertices":4,"triangles":2}},`
+        + `{"file":"piece-00001.json","photograph":"east","vertices":4,"triangles":2,`
+        + `"low":[10400,0,0],"high":[20000,10000,0],`
+        + `"coarse":{"file":"coarse-00001.json","vertices":4,"triangles":2}}]}`
+        + "\n"
+
+    // A lone square has nothing to spare.
+    for number in ["00000", "00001"] {
+      expect read_file("out/coarse-{number}.json") == read_file("out/piece-{number}.json")
+    }
+
+    expect run_command("wall.obj plain").exit_code == 0
+    expect read_file("plain/coarse-00000.json") is none
+  })
+}
+
+test "`--coarse` takes the same numbers as `--grid`" with scenarios {
+  (number, exit_code) = each(
+    ("0", 2),
+    ("-1", 2),
+    ("1e-9", 2),
+    ("1000001", 2),
+    ("far", 2),
+    ("0.00000001", 0),
+    ("1000000", 0),
+  )
+  with_tool(() => {
+    run = run_command("wall.obj out --coarse {number}")
+    expect run.exit_code == exit_code
+    expect exit_code == 0 or (run.stdout == "" and run.stderr.contains("coarse"))
+    expect run_command("wall.obj other --grid {number}").exit_code == exit_code
+  })
+}
+
+test "the coarse totals are given even if nothing is left" with scenarios {
+  with_tool(() => {
+    expect run_command("wall.obj out --grid 100 --coarse 1").stdout
+      .ends_with("\ncoarse triangles: 0 of 0\n")
+  })
+}
+
 test "nothing is ever replaced" with scenarios {
   with_tool(() => {
     expect run_command("wall.obj wall.obj")
@@ -370,6 +420,10 @@ test "nothing is ever replaced" with scenarios {
 
 test "whatever fails, the output is whole or absent" with scenarios {
   with_tool(() => check_all_or_nothing("wall.obj out --max-vertices 4"))
+}
+
+test "whatever fails, the coarse copies are saved with the rest or not at all" with scenarios {
+  with_tool(() => check_all_or_nothing("wall.obj out --coarse 0.01"))
 }
 
 test "two runs into the same folder don't mix their files" with scenarios {
