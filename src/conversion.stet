@@ -4,7 +4,7 @@ import ./documents { Manifest, PieceFile, Settings }
 import ./grid { Point }
 import ./grow
 import ./model { Model }
-import ./notes { Note, Remapped }
+import ./notes { Brief, Note, Remapped }
 import ./piece { Piece, all_sources }
 import ./report { Report }
 import ./surface { Surface, split_face, triangles_of }
@@ -16,6 +16,7 @@ pub type Conversion {
   pub readonly copies: List<Piece>,  // This is empty without `--coarse`.
   pub readonly manifest: Manifest,
   pub readonly notes: List<Remapped>,
+  pub readonly coarse_notes: List<Brief>?,
   pub readonly report: Report,
 }
 
@@ -69,6 +70,7 @@ pub fn Conversion.of(take model: Model, attached: [Note], settings: Settings) ->
   pieces = grow.pieces(rounded, settings.max_vertices)
   copies: List<Piece> = if settings.coarse is none { [] } else { pieces }
   remapped = notes.remap(attached, pieces)
+  coarse_notes = settings.coarse.map(_ => notes.remap_briefly(attached, copies))
   findings = Report.of(rounded)
   manifest = Manifest.of(rounded, pieces, copies, settings)
   prove every face: u32 {
@@ -86,7 +88,15 @@ pub fn Conversion.of(take model: Model, attached: [Note], settings: Settings) ->
     follow_face(rounded, pieces, findings, split_face(scan, face, rounded.positions), scan, face)
   }
 
-  Conversion { surface: rounded, pieces, copies, manifest, notes: remapped, report: findings }
+  Conversion {
+    surface: rounded,
+    pieces,
+    copies,
+    manifest,
+    notes: remapped,
+    coarse_notes,
+    report: findings,
+  }
 }
 
 // True if the triangles that are marked with this face are the ones that were cut from it and have

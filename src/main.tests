@@ -375,8 +375,23 @@ test "each piece gets a coarse copy, which the manifest lists" with scenarios {
       expect read_file("out/coarse-{number}.json") == read_file("out/piece-{number}.json")
     }
 
+    expect read_file("out/coarse-notes.json") == "[]\n"
     expect run_command("wall.obj plain").exit_code == 0
     expect read_file("plain/coarse-00000.json") is none
+    expect read_file("plain/coarse-notes.json") is none
+  })
+}
+
+test "the coarse notes keep all that the scholars wrote but the faces" with scenarios {
+  with_tool(() => {
+    write_file("flawed.obj", two_squares + "v 2.01 0 0\nf 5/6 7/6 6/7\n")
+    write_file("notes.json", `[{"text":"𓂀", "faces":[3,2,1,2], "by":{"n":1.50}},{"faces":[3]}]`)
+    run = run_command("flawed.obj out --notes notes.json --grid 0.1 --max-vertices 4 --coarse 1")
+    expect run.stderr == "scanpieces: note 2 covers nothing, since all its faces collapsed\n"
+    expect read_file("out/coarse-notes.json")
+      == `[{"note":{"text":"𓂀","by":{"n":1.50}},"triangles":[[0,0],[0,1],[1,0],[1,1]]},`
+        + `{"note":{},"triangles":[]}]`
+        + "\n"
   })
 }
 

@@ -1,5 +1,6 @@
 // Moves scholars' notes from the model's faces to the pieces' triangles.
 import json { Json, RawJson }
+import ./members
 import ./piece { Piece }
 
 // A note is passed on as it was written, so it may have any fields besides `faces`. Face numbers in
@@ -76,6 +77,18 @@ pub fn remap(notes: [Note], pieces: [Piece]) -> List<Remapped> {
   locations = locate(Set.of(notes.flat_map(note => note.faces)), pieces)
   searched: ProofOnly<List<Piece>> = proof_only(pieces)
   notes.map(note => remap_note(note, locations, searched))
+}
+
+// A note without its `faces`, which would be most of a viewer's first download.
+pub data Brief is Json { note: RawJson, triangles: List<Location> }
+
+// Each triangle of a coarse copy is marked with a face that has the same notes as all that it
+// covers, so notes move onto copies just as they do onto pieces.
+pub fn remap_briefly(notes: [Note], copies: [Piece]) -> List<Brief> {
+  remap(notes, copies).map(remapped => Brief {
+    note: members.without(remapped.note, "faces"),
+    triangles: remapped.triangles,
+  })
 }
 
 // Finds the triangles of each wanted face. A face that has none gets no entry.
