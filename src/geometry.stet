@@ -11,6 +11,9 @@ pub fn turn(a: Flat, b: Flat, c: Flat) -> i128 {
   i128(b.x - a.x) * (c.y - a.y) - i128(b.y - a.y) * (c.x - a.x)
 }
 
+// True if one turn is to the left, and the other to the right.
+pub fn are_opposite(a: i128, b: i128) -> Bool { (a < 0 and b > 0) or (a > 0 and b < 0) }
+
 // True if each triangle names three of the points, and turns left.
 pub spec fn all_turn_left(triangles: [[Size; 3]], points: [Flat]) -> Bool {
   every triangle in triangles { turns_left(triangle[0], triangle[1], triangle[2], points) }

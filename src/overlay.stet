@@ -6,7 +6,7 @@
 // cross. A photograph may show the same spot in several places, so the overlapping triangles are
 // found by spreading across the piece from a corner of the proposal.
 import arrays
-import ./geometry { Flat, turn }
+import ./geometry { Flat, are_opposite, turn }
 import ./grid { Point }
 import ./star { Indices, Wedge }
 import ./tolerance { Normal, Tolerance, agree, offset }
@@ -182,5 +182,3 @@ fn Overlay.follow_edge(
 
   :is_close
 }
-
-fn are_opposite(a: i128, b: i128) -> Bool { (a < 0 and b > 0) or (a > 0 and b < 0) }
