@@ -1,5 +1,6 @@
 // The whole conversion, from a model and its notes to the records that are saved. The claims here
 // join those of the stages, so that the rules hold from one end to the other.
+import ./coarse
 import ./documents { Manifest, PieceFile, Settings }
 import ./grid { Point }
 import ./grow
@@ -8,6 +9,7 @@ import ./notes { Brief, Note, Remapped }
 import ./piece { Piece, all_sources }
 import ./report { Report }
 import ./surface { Surface, split_face, triangles_of }
+import ./tolerance { Tolerance }
 import ./triangulate { Split }
 
 pub type Conversion {
@@ -68,7 +70,12 @@ pub fn Conversion.of(take model: Model, attached: [Note], settings: Settings) ->
   rounded = Surface.of(model, settings.grid, settings.spot_grid)
   drop(model)  // The pieces need its memory.
   pieces = grow.pieces(rounded, settings.max_vertices)
-  copies: List<Piece> = if settings.coarse is none { [] } else { pieces }
+  copies: List<Piece> = if settings.coarse is some(distance) {
+    coarse.copies(rounded, pieces, attached, Tolerance(distance, settings.grid))
+  } else {
+    []
+  }
+
   remapped = notes.remap(attached, pieces)
   coarse_notes = settings.coarse.map(_ => notes.remap_briefly(attached, copies))
   findings = Report.of(rounded)

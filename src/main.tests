@@ -420,6 +420,121 @@ test "the coarse totals are given even if nothing is left" with scenarios {
   })
 }
 
+// Returns the `v` and `vt` lines of a square wall that's `side` squares wide.
+fn square_wall(side: Int, left: Int = 0) -> Text {
+  var text = ""
+  for y in 0..=side {
+    for x in 0..=side { text.add("v {left + x} {y} 0\nvt 0.{x} 0.{y}\n") }
+  }
+
+  text
+}
+
+// Returns the faces of the latest such wall. Squares count from 0, by rows.
+fn squares(side: Int, numbers: [Int], spot_shift: Int = 0) -> Text {
+  var text = ""
+  for number in numbers {
+    low = number + number / side - (side + 1).pow(2)
+    corners = [low, low + 1, low + side + 2, low + side + 1]
+    text.add("f {corners.map(corner => "{corner}/{corner + spot_shift}").join(" ")}\n")
+  }
+
+  text
+}
+
+fn whole_wall(side: Int, left: Int = 0) -> Text {
+  square_wall(side, left) + squares(side, List.filled_by(side * side, number => number))
+}
+
+fn expect_coarse(text: Str, options: Str, outcome: Str, totals: Str) {
+  write_file("wall.obj", text)
+  first_line = "{outcome}: 0 collapsed, 0 partly collapsed, 0 folded\n"
+  expect run_command("wall.obj out {options}")
+    == CommandResult { stdout: "{first_line}coarse triangles: {totals}\n" }
+}
+
+const one_piece_of_32 = "16 faces became 32 triangles in 1 piece"
+const one_piece_of_8 = "4 faces became 8 triangles in 1 piece"
+
+test "a flat wall's copy keeps only its outline" with scenarios {
+  with_tool(() => expect_coarse(whole_wall(4), "--coarse 0.01", one_piece_of_32, "14 of 32"))
+}
+
+test "a bump goes only if it's within the distance" with scenarios {
+  with_tool(() => {
+    shallow = whole_wall(2).replace("v 1 1 0", "v 1 1 {each("0.009", "0.01")}")
+    deep = whole_wall(2, left: 3).replace("v 4 1 0", "v 4 1 {each("0.011", "0.0101")}")
+    text = "usemtl shallow\n{shallow}usemtl deep\n{deep}"
+    expect_coarse(text, "--coarse 0.01", "8 faces became 16 triangles in 2 pieces", "14 of 16")
+  })
+}
+
+test "a vertex stays if the paint would slide too far without it" with scenarios {
+  with_tool(() => {
+    text = whole_wall(2).replace("vt 0.1 0.1", "vt 0.104 0.1")
+    expect_coarse(text, "--coarse 0.01", one_piece_of_8, "8 of 8")
+  })
+}
+
+test "a copy keeps its seams, and what it shares with another piece" with scenarios {
+  with_tool(() => {
+    var text = square_wall(4)
+    for at in 0..25 { text.add("vt 0.{at % 5 + 5} 0.{at / 5}\n") }
+    text.add("usemtl a\n{squares(4, [0, 1, 4, 5, 8, 9, 12, 13], spot_shift: -25)}")
+    text.add("{squares(4, [2, 3, 6, 7])}usemtl b\n{squares(4, [10, 11, 14, 15])}")
+    expect_coarse(text, "--coarse 0.01", "16 faces became 32 triangles in 2 pieces", "22 of 32")
+  })
+}
+
+data WrittenBrief is json.Json { triangles: List<(Size, Size)> }
+
+test "notes that overlap keep their borders" with scenarios {
+  with_tool(() => {
+    write_file(
+      "notes.json",
+      `[{"text": "Offering table", "faces": [1, 2, 5, 6, 9, 10, 13, 14]},`
+        + ` {"text": "Flood damage", "faces": [1, 2, 3, 4, 5, 6, 7, 8]}]`,
+    )
+    expect_coarse(whole_wall(4), "--coarse 0.01 --notes notes.json", one_piece_of_32, "24 of 32")
+    briefs = json.decode<List<WrittenBrief>>(read_file("out/coarse-notes.json") else "")
+    expect briefs.map(brief => brief.triangles.size) == [12, 12]
+    expect briefs[0].triangles.count(location => briefs[1].triangles.has(location)) == 6
+
+    expect run_command("wall.obj plain --notes notes.json").exit_code == 0
+    for name in ["piece-00000.json", "notes.json", "report.json"] {
+      expect read_file("out/{name}") == read_file("plain/{name}")
+    }
+  })
+}
+
+test "the corner of a room stays sharp" with scenarios {
+  with_tool(() => {
+    text = "v 0 0 0\nv 1 0 0\nv 1 1 0\nv 0 0 1\nv 1 0 0.005\nv 1 1 1\nv 0 0 2\nv 1 0 2\nv 1 1 2\n"
+      + "vt 0 0\nvt 0.1 0\nvt 0.2 0\nvt 0 0.1\nvt 0.1 0.0005\nvt 0.2 0.1\n"
+      + "vt 0 0.2\nvt 0.1 0.2\nvt 0.2 0.2\n{squares(2, [0, 1, 2, 3])}"
+    expect_coarse(text, "--coarse 0.01", one_piece_of_8, "6 of 8")
+    file = json.decode<PieceFile>(read_file("out/coarse-00000.json") else "")
+    for triangle in file.triangles {
+      corners = triangle.map(index => file.vertices[index])
+      expect corners.all(corner => corner[0] == 10_000) or corners.all(corner => corner[1] == 0)
+    }
+  })
+}
+
+test "a hole stays open, however great the distance" with scenarios {
+  with_tool(() => {
+    text = square_wall(4) + squares(4, [0, 1, 2, 3, 4, 6, 7, 8, 9, 10, 11, 12, 13, 14, 15])
+    expect_coarse(text, "--coarse 100", "15 faces became 30 triangles in 1 piece", "20 of 30")
+  })
+}
+
+test "the coarse totals have commas" with scenarios {
+  with_tool(() => {
+    outcome = "600 faces became 1,200 triangles in 1 piece"
+    expect_coarse(samples.wall(600, 1), "--coarse 1", outcome, "1,200 of 1,200")
+  })
+}
+
 test "nothing is ever replaced" with scenarios {
   with_tool(() => {
     expect run_command("wall.obj wall.obj")
