@@ -30,10 +30,11 @@ test "any model converts, on any grid, into pieces that have nothing spare" (see
     max_vertices: Int(room) % 30 + 3,
     grid: steps[rng.below(3)],
     spot_grid: steps[rng.below(3)],
+    coarse: steps.get(room % 4),
   }
 
   converted = Conversion.of(awkward_model(edit rng), [], settings)
-  for piece in converted.pieces {
+  for piece in converted.pieces + converted.copies {
     file = PieceFile.of(converted.surface, piece)
     expect not file.triangles.is_empty()
     expect Set.of(piece.vertices).size == file.vertices.size
