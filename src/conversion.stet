@@ -67,6 +67,12 @@ pub fn Conversion.of(take model: Model, attached: [Note], settings: Settings) ->
   claim result.notes.size == attached.size
   claim every at, note in attached { notes.is_remapped(result.notes[at], note, result.pieces) }
 
+  // There are coarse copies just if they were asked for.
+  claim result.copies.size == if settings.coarse is none { 0 } else { result.pieces.size }
+  claim every number, thinned in result.copies {
+    coarse.is_copy(thinned, result.pieces, number, result.surface.positions)
+  }
+
   rounded = Surface.of(model, settings.grid, settings.spot_grid)
   drop(model)  // The pieces need its memory.
   pieces = grow.pieces(rounded, settings.max_vertices)
