@@ -71,6 +71,14 @@ pub fn Conversion.of(take model: Model, attached: [Note], settings: Settings) ->
   claim result.copies.size == if settings.coarse is none { 0 } else { result.pieces.size }
   claim every number, thinned in result.copies {
     coarse.is_copy(thinned, result.pieces, number, result.surface.positions)
+      and documents.lists_copy(result.manifest.pieces[number], thinned, number)
+  }
+
+  claim (result.coarse_notes is none) == (settings.coarse is none)
+  claim if result.coarse_notes is some(briefs) {
+    briefs.size == attached.size and every at, brief in briefs {
+      notes.agrees_with(brief, result.notes[at], result.pieces, result.copies)
+    }
   }
 
   rounded = Surface.of(model, settings.grid, settings.spot_grid)
@@ -83,7 +91,7 @@ pub fn Conversion.of(take model: Model, attached: [Note], settings: Settings) ->
   }
 
   remapped = notes.remap(attached, pieces)
-  coarse_notes = settings.coarse.map(_ => notes.remap_briefly(attached, copies))
+  coarse_notes = settings.coarse.map(_ => notes.remap_briefly(attached, remapped, pieces, copies))
   findings = Report.of(rounded)
   manifest = Manifest.of(rounded, pieces, copies, settings)
   prove every face: u32 {

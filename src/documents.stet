@@ -91,6 +91,14 @@ pub fn Manifest.of(
       and if PieceFile.of(surface, piece) returns file { describes(result.pieces[number], file) }
   }
 
+  claim every number, listed in result.pieces {
+    if number < copies.size {
+      lists_copy(listed, copies[number], number)
+    } else {
+      listed.coarse is none
+    }
+  }
+
   Manifest {
     settings,
     pieces: List.filled_by(pieces.size, number => {
@@ -104,6 +112,13 @@ pub fn Manifest.coarse_summary(self) -> Text {
   coarse = @pieces.filter_map(listed => listed.coarse).sum(listed => listed.triangles)
   full = @pieces.sum(listed => listed.triangles)
   "coarse triangles: {coarse.with_commas()} of {full.with_commas()}"
+}
+
+pub spec fn lists_copy(listed: Listing, thinned: Piece, number: Size) -> Bool {
+  listed.coarse is some(coarse)
+    and coarse.file == copy_name(number)
+    and coarse.vertices == thinned.vertices.size
+    and coarse.triangles == thinned.triangles.size
 }
 
 fn copy_listing(piece: Piece, number: Size) -> CopyListing {
@@ -129,7 +144,7 @@ pub spec fn describes(listed: Listing, file: PieceFile) -> Bool {
 }
 
 fn listing(surface: Surface, piece: Piece, number: Size, take coarse: CopyListing?) -> Listing {
-  claim result.file == piece_name(number)
+  claim result.file == piece_name(number) and result.coarse == old coarse
   claim if PieceFile.of(surface, piece) returns file { describes(result, file) }
 
   (low, high) = box_around(piece.vertices.map(corner => surface.positions[corner.position]))

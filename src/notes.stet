@@ -1,7 +1,9 @@
 // Moves scholars' notes from the model's faces to the pieces' triangles.
 import json { Json, RawJson }
+import ./borders
 import ./members
 import ./piece { Piece }
+import ./surface { Triangle }
 
 // A note is passed on as it was written, so it may have any fields besides `faces`. Face numbers in
 // this module count from 1, as they do in a note.
@@ -84,11 +86,51 @@ pub data Brief is Json { note: RawJson, triangles: List<Location> }
 
 // Each triangle of a coarse copy is marked with a face that has the same notes as all that it
 // covers, so notes move onto copies just as they do onto pieces.
-pub fn remap_briefly(notes: [Note], copies: [Piece]) -> List<Brief> {
-  remap(notes, copies).map(remapped => Brief {
-    note: members.without(remapped.note, "faces"),
-    triangles: remapped.triangles,
+pub fn remap_briefly(
+  notes: [Note],
+  full: [Remapped],
+  pieces: [Piece],
+  copies: [Piece],
+) -> List<Brief> {
+  claim result.size == notes.size
+  claim every at, brief in result {
+    full.get(at) is some(whole) and agrees_with(brief, whole, pieces, copies)
+  }
+
+  coarse = remap(notes, copies)
+  List.filled_by(notes.size, at => {
+    triangles = coarse[at].triangles
+    if not borders.are_same(
+      triangles_at(full[at].triangles, pieces),
+      triangles_at(triangles, copies),
+    ) {
+      panic("a note has the same border in the copies")
+    }
+
+    Brief { note: members.without(full[at].note, "faces"), triangles }
   })
+}
+
+// True if the brief lists triangles of the copies in order, which have the full note's border.
+pub spec fn agrees_with(brief: Brief, full: Remapped, pieces: [Piece], copies: [Piece]) -> Bool {
+  opaque
+  ascends(brief.triangles)
+    and are_in(brief.triangles, copies)
+    and are_in(full.triangles, pieces)
+    and borders.have_same_border(
+      full.triangles.map(location => pieces[location.0].triangles[location.1].source),
+      brief.triangles.map(location => copies[location.0].triangles[location.1].source),
+    )
+}
+
+spec fn are_in(locations: [Location], pieces: [Piece]) -> Bool {
+  every location in locations {
+    location.0 < pieces.size and location.1 < pieces[location.0].triangles.size
+  }
+}
+
+fn triangles_at(locations: [Location], pieces: [Piece]) -> List<Triangle> {
+  locations.map(location => pieces[location.0].triangles[location.1].source)
 }
 
 // Finds the triangles of each wanted face. A face that has none gets no entry.
