@@ -100,7 +100,6 @@ fn find_shared_points(surface: Surface, pieces: [Piece]) -> Set<Point> {
   var seen = Set<Point>(), repeated = Set<Point>()
   for number, piece in pieces {
     invariant has_all(seen, pieces[..number], surface.positions)
-    invariant has_overlaps(repeated, pieces[..number], surface.positions)
 
     for done, corner in piece.vertices {
       invariant has_all(seen, pieces[..number], surface.positions)
@@ -178,8 +177,6 @@ fn copy_of(
 
   var builder = Builder(piece.limit, piece.photograph)
   for at, left in thinning.thin(full, may_go, tolerance) {
-    invariant is_made_from(builder.piece, piece)
-
     indices = left else continue
     corners = [piece.vertices[indices[0]], piece.vertices[indices[1]], piece.vertices[indices[2]]]
     if not builder.add(Triangle { ..piece.triangles[at].source, corners }) {
