@@ -3,6 +3,7 @@
 
 It judges only the files that were written. The number of walls may be given as an argument.
 """
+import itertools
 import json
 import math
 import os
@@ -209,3 +210,15 @@ for seed in range(WALLS):
 # Copies that equal their pieces would pass every check above.
 print(f"{totals['coarse']} of {totals['full']} triangles were left")
 assert totals["coarse"] < 0.85 * totals["full"]
+
+# Two charts of the carved wall in NOTES.md. slow/coarse_walls.py has it at its full size.
+with open("wall.obj", "w") as file:
+    for left, y, x in itertools.product((0, 40), range(41), range(41)):
+        depth = 0.002 * math.sin((left + x) / 9) * math.sin(y / 7)
+        file.write(f"v {left + x}e-3 {y}e-3 {depth:.7f}\nvt {left + x}e-3 {y}e-3\n")
+        if x > 0 and y > 0:
+            file.write("f -43/-43 -42/-42 -1/-1 -2/-2\n")
+Path("notes.json").write_text("[]")
+convert("out", "--coarse", "0.0005")
+totals = check(5)
+assert totals["full"] == 6400 and totals["coarse"] <= 640
