@@ -77,7 +77,8 @@
   gives the same copies.
 - A vertex that rules 10 to 13 don't need should leave the copy, though a copy needn't have the fewest
   triangles possible. One stays where the surface branches or touches itself, or where the photograph
-  is folded or has no area.
+  is folded or has no area. One with over 12 neighbors may stay because the search for a way to do
+  without it gave up.
 - Take a wall of 1 mm squares, carved to a depth of 2 mm × sin(x / 9 mm) × sin(y / 7 mm), with a seam
   every 40 mm each way. `--coarse 0.0005` leaves at most a tenth of its triangles. Four million
   triangles of it, or of a flat wall with no seams, take about a minute at most.

@@ -2,7 +2,8 @@
 
 Converts a large polygon model of a tomb wall into small indexed triangle pieces for a viewer. It
 triangulates concave faces, rounds coordinates onto one grid, grows compact pieces, moves scholars'
-notes onto the triangles, and reports the faces that collapsed.
+notes onto the triangles, and reports the faces that collapsed. It can also give each piece a coarse
+copy, for viewing from a distance.
 
     stet build -o tmp/scanpieces
     tmp/scanpieces example/wall.obj tmp/wall --notes example/notes.json --max-vertices 6 --grid 0.001
@@ -17,6 +18,7 @@ That creates the folder tmp/wall, and prints:
 | `--max-vertices N` | 65535 | The most vertices in one piece, 3 or more |
 | `--grid STEP` | 0.0001 | The grid's step for positions, in the model's units |
 | `--spot-grid STEP` | 0.00001 | The grid's step for spots, where a photograph is 1 wide |
+| `--coarse DISTANCE` | none | Adds coarse copies, in which nothing moves further than this, in the model's units. It takes the same numbers as `--grid` |
 
 The output folder must be new. The exit code is 1 for a mistake in the model or the notes, 2 for a
 bad option, a file that can't be read or an output that exists, and 3 if saving failed. A run that's
@@ -50,6 +52,30 @@ Every file is JSON. Pieces, triangles and vertices count from 0, and faces and l
 | notes.json | For each note in order, the `note` as it was written, its `triangles` as `[piece, triangle]`, and its `collapsed_faces`. |
 | report.json | Totals, and the faces that `collapsed` (no triangle has any area on the grid), `partly_collapsed` or were `folded` (a triangle faces backward, as scanned or on the grid). Each has its `face`, `line`, `triangles` and how many are `surviving`. |
 
+## Coarse copies
+`--coarse DISTANCE` prints a second line, such as `coarse triangles: 14 of 32`, and adds to the output.
+The full pieces, notes.json and report.json are just as they are without it.
+
+| File | Contents |
+|-|-|
+| coarse-00000.json, … | The copy of piece-00000.json, in the same form, on the same photograph and grids. Its vertices are some of the piece's, but have their own indices. |
+| manifest.json | The `settings` gain `coarse`. So does each piece, with its copy's `file` and counts of `vertices` and `triangles`. The piece's box holds its copy too. |
+| coarse-notes.json | For each note in order, the `note` as it was written but without `faces`, and its `triangles` in the copies as `[piece, triangle]`, ascending. With no notes it's an empty list. |
+
+A viewer opens with the manifest, the copies and coarse-notes.json. When the visitor comes near enough
+to a piece's box that DISTANCE would show, it fetches that piece and draws it in place of its copy.
+Each piece can be swapped by itself, since any mix of full and coarse ones meets without a crack. To
+mark a note, it uses coarse-notes.json for the pieces that it shows coarse, and notes.json for those
+that it shows full. The two files have the notes in the same order, and mark the same part of the wall.
+
+No point of the wall or its paint moves by more than DISTANCE. A copy keeps every vertex and edge on
+its piece's outline, a hole, a seam or a note's border, and any that another piece shares. So **many
+seams, notes or small pieces limit the saving**, and a model that repeats its `vt` lines for every face
+gets next to none. NOTES.md has the exact rules.
+
+With `--coarse 0.0005`, a carved wall of 4 million triangles, with a seam every 40 mm, kept 6% of them.
+That took 10 seconds on four cores. Each piece is thinned on one core, so as a single piece it took 30.
+
 ## Limits
 - About 1 in 100 bow ties on a very rough wall, with relief a tenth of their width, passes as sound.
 - A face that laps over itself may be covered twice, unreported, and one that touches itself other than at a bridge may get hairlines.
@@ -81,6 +107,10 @@ Proved:
 - A face that's found to be sound is never folded, and each of its triangles has area and faces forward
   on the grid, in the chosen view. So no triangle is written facing backward unless its face is
   reported as folded. Finding which faces are sound, and choosing the view, are only tested.
+- A coarse copy is on its piece's photograph, and each corner of its triangles is one of the piece's
+  vertices, with the same numbers. No seam is merged. The manifest has each copy's name and counts.
+- The arithmetic that compares a gap with DISTANCE, or two directions with a right angle, is exact.
+  Finding the gaps and the directions is only tested.
 - The output is written only by one call of the library's all-or-nothing save, which is told to
   replace nothing. What that call then does is only tested.
 
@@ -94,12 +124,23 @@ Only tested:
 - That a face which only touches itself isn't called folded, and that a bow tie is, even on an uneven
   wall.
 - That pieces are compact and well filled, and that none is empty, spans a wide gap or has a spare vertex.
+- That no point of a piece is more than DISTANCE from its copy, and that each triangle of a copy has
+  area and faces as the piece does at its corners.
+- That no triangle of a copy lies partly in a note, and that a coarse note loses nothing but `faces`.
+- That a copy has no spare vertex, doubles no edge, is thinned well, and is the same on every run.
+- That `--coarse` changes nothing in the full pieces, notes.json or report.json.
 - That any model converts without a crash or an endless loop.
 - That the output is whole or absent after a kill, a power cut or a failing disk, and replaces nothing.
 
 Checked on every run: that indices and sums are in range, that a triangle joins a piece on its own
 photograph, and that a sound face doesn't run out of ears to cut. If a check failed, the program would
-stop without saving.
+stop without saving. So it would if a coarse copy failed one of these checks, which are proved to mean
+what they say. A border here is the edges that are left once those that run opposite ways have cancelled.
+- A copy has the same border as its piece, which takes in its outline, holes and seams.
+- It keeps each vertex at a point where another piece has one, and each edge between two of those.
+- A note's triangles in all the copies have the same border as its triangles in all the pieces.
 
 test/large_wall.py checks the built program's output for a wall of 160,000 faces, by its own arithmetic.
 test/large_face.py does the same for single faces of 300,000 corners.
+test/coarse_copies.py does it for the coarse copies of 150 awkward walls, and of a carved one.
+slow/coarse_walls.py, which is run by hand, times the copies of walls of 4 million triangles.
