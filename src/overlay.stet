@@ -5,7 +5,6 @@
 // is widest at a corner of the overlap. That's a vertex of the piece, or a point where two edges
 // cross. A photograph may show the same spot in several places, so the overlapping triangles are
 // found by spreading across the piece from a corner of the proposal.
-import arrays
 import ./geometry { Flat, are_opposite, turn }
 import ./grid { Point }
 import ./star { Indices, Wedge }
@@ -95,8 +94,8 @@ fn Overlay.is_close(edit self, proposed: Indices, tolerance: Tolerance) -> Bool 
   if area == 0 { return false }
   corners = if area > 0 { proposed } else { [a, c, b] }
   cover = Cover {
-    points: arrays.map(corners, vertex => @points[vertex]),
-    spots: arrays.map(corners, vertex => @spots[vertex]),
+    points: map_three(corners, vertex => @points[vertex]),
+    spots: map_three(corners, vertex => @spots[vertex]),
     area: area.abs(),
     tolerance,
   }
@@ -126,11 +125,11 @@ fn Overlay.is_close(edit self, proposed: Indices, tolerance: Tolerance) -> Bool 
 fn Overlay.visit(edit self, triangle: u32, cover: Cover) -> Bool {
   @triangle_seen_by[triangle] = @proposal
   indices = @triangles[triangle]
-  weights = arrays.map(indices, vertex => cover.weights(@spots[vertex]))
+  weights = map_three(indices, vertex => cover.weights(@spots[vertex]))
   for at, vertex in indices {
     if @vertex_seen_by[vertex] == @proposal or not is_covered(weights[at]) { continue }
     @vertex_seen_by[vertex] = @proposal
-    offsets = arrays.map(cover.points, corner => offset(@points[vertex], corner))
+    offsets = map_three(cover.points, corner => offset(@points[vertex], corner))
     if not cover.tolerance.allows(offsets, weights[at], cover.area) { return false }
   }
 
@@ -162,7 +161,7 @@ fn Overlay.follow_edge(
 ) -> Passage {
   if [0, 1, 2].any(corner => start[corner] <= 0 and end[corner] <= 0) { return :misses }
   if is_covered(start) and is_covered(end) { return :is_close }
-  lefts = arrays.map(cover.spots, spot => turn(@spots[from], @spots[to], spot))
+  lefts = map_three(cover.spots, spot => turn(@spots[from], @spots[to], spot))
   if lefts.all(left => left >= 0) or lefts.all(left => left <= 0) { return :misses }
 
   for corner in 0..3 {
@@ -172,7 +171,7 @@ fn Overlay.follow_edge(
     }
 
     // The crossing divides each line as its two ends' distances from the other line do.
-    offsets = arrays.map(
+    offsets = map_three(
       [cover.points[p], cover.points[q], @points[to]],
       point => offset(@points[from], point),
     )
@@ -181,4 +180,8 @@ fn Overlay.follow_edge(
   }
 
   :is_close
+}
+
+inline fn map_three<T: Plain, U: Plain>(items: [T; 3], f: fn(T) -> U) -> [U; 3] {
+  [f(items[0]), f(items[1]), f(items[2])]
 }

@@ -1,7 +1,6 @@
 // Takes vertices out of a piece one at a time, for as long as any can go. A vertex goes if its star
 // can be filled without it, by triangles that suit the full piece. They're never judged against an
 // earlier, thinner one, so errors don't add up.
-import arrays
 import ./geometry { Flat, turn }
 import ./grid { Point }
 import ./overlay { Overlay }
@@ -68,11 +67,15 @@ fn Thinning.find_ears(edit self, hub: u32, around: [Wedge], tolerance: Tolerance
   }
 
   outline.fill(ear => {
-    proposed = arrays.map(ear, corner => around[corner].from)
+    proposed = indices_of(ear, around)
     is_last = ear[0] == 0 and ear[2] == around.size - 1  // Its base is a side of the rim.
     (is_last or not @has_fixed_edge(proposed[0], proposed[2]))
       and @full.accepts(proposed, tolerance)
   })
+}
+
+fn indices_of(ear: Ear, around: [Wedge]) -> Indices {
+  [around[ear[0]].from, around[ear[1]].from, around[ear[2]].from]
 }
 
 fn Thinning.remove(edit self, hub: u32, around: [Wedge], ears: [Ear]) {
@@ -85,7 +88,7 @@ fn Thinning.remove(edit self, hub: u32, around: [Wedge], ears: [Ear]) {
   }
 
   for ear in ears {
-    (at, indices) = (around[ear[1]].triangle, arrays.map(ear, corner => around[corner].from))
+    (at, indices) = (around[ear[1]].triangle, indices_of(ear, around))
     @triangles[at] = indices
     @record_edges(indices)
     for vertex in indices {
