@@ -1,8 +1,10 @@
 # Notes
 
 ## Open questions
-- Does another piece *share* a vertex if it has the same whole numbers from a different `v` line? It's
-  taken to, since a copy is judged by the numbers written. So such a vertex stays.
+- Should `--join` close a seam whose two sides only round to the same spot, as 0.5 and 0.500001 do on
+  the default grid? Its ticket asks that corners with the same five numbers share a vertex, but SPEC.md
+  and rule 3 say that a seam is never merged, and the ticket doesn't lift that. So those corners stay
+  apart. The cost is that an export whose repeated `vt` lines differ in a last digit isn't joined there.
 
 ## Rules that must always hold
 1. No piece has more vertices than the limit.
@@ -35,6 +37,9 @@
     from at least one of the full piece's triangles at that vertex.
 13. A note marks the same part of the wall, coarse or full, within the same border. No triangle of a
     copy lies partly in a note, even where notes overlap.
+14. Joining loses no triangle, and changes none of the numbers at a triangle's corners. Two faces that
+    lie on each other both keep their triangles.
+15. Each note marks the same part of the wall, joined or not.
 
 ## Other rules
 - A face isn't sound if its bridges cut it in two, as a slit does whose tip touches the far side.
@@ -42,8 +47,12 @@
   numbers as scanned, whichever lines they're on.
 - A face with no area as scanned, such as three corners in line, faces the way that it does once it's
   rounded. So it's only folded if its triangles then face both ways.
-- A seam is wherever corners name different `vt` lines or photographs, even if the numbers are equal.
-  A model that repeats its `vt` lines for every face therefore gets no shared vertices.
+- Without `--join`, a seam is wherever corners name different `vt` lines or photographs, even if the
+  numbers are equal. A model that repeats its `vt` lines for every face then gets no shared vertices.
+- With `--join`, a seam is wherever the photographs differ, or the spots have different numbers as
+  scanned. Any other corners of a piece share one vertex if their positions round to the same numbers,
+  whichever lines they name. It counts once toward the limit, and coarse copies are made from the
+  joined pieces. Faces are cut, counted and reported just as without the option.
 - A corner is a *repeat* if its position and spot have the same numbers, as scanned, as the corner
   before it, whichever lines it names. So is a last corner that has the first's. The one written first
   is kept, and the face is judged, cut and counted as if its repeats weren't there. If fewer than three
@@ -75,6 +84,8 @@
   a warning. Collapsed faces don't change the exit code, even if nothing is left.
 - `--coarse` changes nothing in the full pieces, notes.json or report.json, and the same input always
   gives the same copies.
+- Another piece *shares* a vertex if it has one whose position has the same whole numbers, even from a
+  different `v` line. So such a vertex stays in the copy.
 - A vertex that rules 10 to 13 don't need should leave the copy, though a copy needn't have the fewest
   triangles possible. One stays where the surface branches or touches itself, or where the photograph
   is folded or has no area. One with over 12 neighbors may stay because the search for a way to do
