@@ -4,6 +4,7 @@ import ./coarse
 import ./documents { Manifest, PieceFile, Settings }
 import ./grid { Point }
 import ./grow
+import ./join
 import ./model { Model }
 import ./notes { Brief, Note, Remapped }
 import ./piece { Piece, all_sources }
@@ -81,7 +82,8 @@ pub fn Conversion.of(take model: Model, attached: [Note], settings: Settings) ->
     }
   }
 
-  rounded = Surface.of(model, settings.grid, settings.spot_grid)
+  var rounded = Surface.of(model, settings.grid, settings.spot_grid)
+  if settings.is_joined() { join.corners(edit rounded, model.spots) }
   drop(model)  // The pieces need its memory.
   pieces = grow.pieces(rounded, settings.max_vertices)
   copies: List<Piece> = if settings.coarse is some(distance) {

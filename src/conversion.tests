@@ -23,7 +23,11 @@ fn awkward_model(edit rng: random.Rng) -> Model {
   read_model(text)
 }
 
-test "any model converts, on any grid, into pieces that have nothing spare" (seed: u32, room: u8) {
+test "any model converts, on any grid, into pieces that have nothing spare" (
+  seed: u32,
+  room: u8,
+  is_joined: Bool,
+) {
   var rng = random.new(seed)
   steps: [Step; 3] = [0.00000001, 1, 1_000_000]
   settings = Settings {
@@ -31,6 +35,7 @@ test "any model converts, on any grid, into pieces that have nothing spare" (see
     grid: steps[rng.below(3)],
     spot_grid: steps[rng.below(3)],
     coarse: steps.get(room % 4),
+    join: if is_joined { true } else { none },
   }
 
   converted = Conversion.of(awkward_model(edit rng), [], settings)

@@ -60,7 +60,15 @@ pub fn piece_name(number: Size) -> Text { "piece-{number.zero_pad(5)}.json" }
 
 pub fn copy_name(number: Size) -> Text { "coarse-{number.zero_pad(5)}.json" }
 
-pub data Settings { max_vertices: VertexLimit, grid: Step, spot_grid: Step, coarse: Step? = none }
+pub data Settings {
+  max_vertices: VertexLimit,
+  grid: Step,
+  spot_grid: Step,
+  coarse: Step? = none,
+  join: Bool? = none,  // This is none without the option, so that the manifest leaves it out.
+}
+
+pub fn Settings.is_joined(self) -> Bool { @join == true }
 
 pub data Manifest is Json { settings: Settings, pieces: List<Listing> }
 

@@ -37,6 +37,7 @@ data Options {
   grid: Step = 0.0001,                 // the grid's step for positions, in the model's units
   spot_grid: Step = 0.00001,           // the grid's step for spots, where a photograph is 1 wide
   coarse: Step?,                       // add a coarse copy of each piece, at most this far from it
+  join: Bool,                          // share vertices even where the model repeats its lines
 }
 
 Options is cli.Cli {
@@ -156,6 +157,7 @@ fn run(options: Options) {
       and settings.grid == options.grid
       and settings.spot_grid == options.spot_grid
       and settings.coarse == options.coarse
+      and settings.is_joined() == options.join
   }
 
   claim if succeeds { file_trees.save_tree_with returned _ }
@@ -173,6 +175,7 @@ fn run(options: Options) {
     grid: options.grid,
     spot_grid: options.spot_grid,
     coarse: options.coarse,
+    join: if options.join { true } else { none },
   }
 
   converted = Conversion.of(model, attached, settings)

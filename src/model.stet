@@ -2,7 +2,8 @@
 import ./grid { Point, Spot }
 
 // Two corners are the same vertex only if they name the same position and the same spot. So the two
-// sides of a texture seam are different Corners, however close their spots are.
+// sides of a texture seam are different Corners, however close their spots are. `--join` works by
+// making corners name the same ones.
 pub data Corner { position: u32, spot: u32 }
 
 // A face's corners are those from `start` up to `end` in the model's list. They're without repeats,
