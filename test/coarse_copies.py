@@ -203,6 +203,9 @@ for seed in range(WALLS):
         assert convert("again", *options, "--coarse", distance) == written
         for name, contents in convert("plain", *options).items():
             assert name == "manifest.json" or written[name] == contents
+        if seed % 3 == 0:  # Joining closes these walls' seams, and can make them branch.
+            convert("out", *options, "--coarse", distance, "--join")
+            check(Fraction(distance) / Fraction(grid))
     except Exception:
         print(f"wall {seed} failed")
         raise
