@@ -9,7 +9,7 @@ import ./model { Model }
 import ./notes { Brief, Note, Remapped }
 import ./piece { Piece, all_sources }
 import ./report { Report }
-import ./surface { Surface, split_face, triangles_of }
+import ./surface { Surface, Triangle, split_face, triangles_of }
 import ./tolerance { Tolerance }
 import ./triangulate { Split }
 
@@ -51,6 +51,7 @@ pub fn Conversion.of(take model: Model, attached: [Note], settings: Settings) ->
         scan,
         face,
         result.surface.positions,
+        settings.is_joined(),
       )
     }
   }
@@ -83,6 +84,7 @@ pub fn Conversion.of(take model: Model, attached: [Note], settings: Settings) ->
   }
 
   var rounded = Surface.of(model, settings.grid, settings.spot_grid)
+  spec as_cut = rounded.triangles
   if settings.is_joined() { join.corners(edit rounded, model.spots) }
   drop(model)  // The pieces need its memory.
   pieces = grow.pieces(rounded, settings.max_vertices)
@@ -105,10 +107,20 @@ pub fn Conversion.of(take model: Model, attached: [Note], settings: Settings) ->
         scan,
         face,
         rounded.positions,
+        settings.is_joined(),
       )
     }
   } by {
-    follow_face(rounded, pieces, findings, split_face(scan, face, rounded.positions), scan, face)
+    follow_face(
+      as_cut,
+      rounded,
+      pieces,
+      findings,
+      split_face(scan, face, rounded.positions),
+      scan,
+      face,
+      settings.is_joined(),
+    )
   }
 
   Conversion {
@@ -123,7 +135,7 @@ pub fn Conversion.of(take model: Model, attached: [Note], settings: Settings) ->
 }
 
 // True if the triangles that are marked with this face are the ones that were cut from it and have
-// area, each once, and the report says what became of it.
+// area, each once and joined if that was asked for, and the report says what became of it.
 spec fn accounts_for(
   pieces: [Piece],
   findings: Report,
@@ -131,34 +143,41 @@ spec fn accounts_for(
   model: Model,
   face: u32,
   rounded: [Point],
+  is_joined: Bool,
 ) -> Bool {
   opaque
   placed = triangles_of(face, all_sources(pieces))
-  surface.are_within(split.triangles, model, face)
-    and is_permutation(placed, surface.survivors(split.triangles, model, face, rounded))
+  if not surface.are_within(split.triangles, model, face) { return false }
+  kept = surface.survivors(split.triangles, model, face, rounded)
+  is_permutation(placed, if is_joined { join.joined(kept, rounded, model.spots) } else { kept })
     and report.tells_of(findings, face, model.faces[face], placed.size, split.is_folded)
 }
 
 proof fn follow_face(
+  as_cut: [Triangle],
   rounded: Surface,
   pieces: [Piece],
   findings: Report,
   split: Split,
   model: Model,
   face: u32,
+  is_joined: Bool,
 ) {
   require surface.is_outcome(
-    triangles_of(face, rounded.triangles),
+    triangles_of(face, as_cut),
     surface.flaws_of(face, rounded.flaws),
     split,
     model,
     face,
     rounded.positions,
   )
+  require rounded.triangles
+    == if is_joined { join.joined(as_cut, rounded.positions, model.spots) } else { as_cut }
   require is_permutation(all_sources(pieces), rounded.triangles)
   require report.lists_flaws(findings, rounded.flaws)
-  claim accounts_for(pieces, findings, split, model, face, rounded.positions)
+  claim accounts_for(pieces, findings, split, model, face, rounded.positions, is_joined)
 
+  join.keeps_faces(face, as_cut, rounded.positions, model.spots)
   report.tells_of_each(
     findings,
     rounded.flaws,

@@ -26,13 +26,13 @@ pub fn PieceFile.of(surface: Surface, piece: Piece) -> PieceFile {
     }
   }
 
-  // Two corners have the same index only if they name the same position and the same spot.
+  // Two corners have the same index just if they name the same position and the same spot.
   claim every i, one in piece.triangles {
     every j, other in piece.triangles {
       every a in 0..3 {
         every b in 0..3 {
-          result.triangles[i][a] != result.triangles[j][b]
-            or one.source.corners[a] == other.source.corners[b]
+          (result.triangles[i][a] == result.triangles[j][b])
+            == (one.source.corners[a] == other.source.corners[b])
         }
       }
     }

@@ -14,6 +14,7 @@ pub type Piece {
   pub readonly triangles: List<Indexed> = [],
 }
   claim @vertices.size <= @limit
+  claim @vertices.all_distinct(corner => corner)  // So a corner counts once toward the limit.
 
   // Each corner's vertex has that corner's own position, spot and photograph. So two corners share
   // a vertex only if no seam runs between them.
@@ -29,6 +30,7 @@ pub spec fn all_sources(pieces: [Piece]) -> [Triangle] { pieces.flat_map(piece =
 
 pub type Builder { pub readonly piece: Piece, indices: Map<Corner, u32> = Map() }
   claim every corner, index in @indices { @piece.vertices.get(index) == corner }
+  claim every corner in @piece.vertices { @indices.has(corner) }
 
 pub fn Builder.new(limit: VertexLimit, photograph: u32) -> Builder {
   Builder { piece: Piece { limit, photograph } }
