@@ -19,6 +19,7 @@ That creates the folder tmp/wall, and prints:
 | `--grid STEP` | 0.0001 | The grid's step for positions, in the model's units |
 | `--spot-grid STEP` | 0.00001 | The grid's step for spots, where a photograph is 1 wide |
 | `--coarse DISTANCE` | none | Adds coarse copies, in which nothing moves further than this, in the model's units. It takes the same numbers as `--grid` |
+| `--join` | off | Shares vertices even where the model repeats its `v` or `vt` lines |
 
 The output folder must be new. The exit code is 1 for a mistake in the model or the notes, 2 for a
 bad option, a file that can't be read or an output that exists, and 3 if saving failed. A run that's
@@ -52,6 +53,22 @@ Every file is JSON. Pieces, triangles and vertices count from 0, and faces and l
 | notes.json | For each note in order, the `note` as it was written, its `triangles` as `[piece, triangle]`, and its `collapsed_faces`. |
 | report.json | Totals, and the faces that `collapsed` (no triangle has any area on the grid), `partly_collapsed` or were `folded` (a triangle faces backward, as scanned or on the grid). Each has its `face`, `line`, `triangles` and how many are `surviving`. |
 
+## Joining repeated lines
+**Use `--join` if your exporter writes new `vt` or `v` lines for every face.** You can tell from the
+manifest: the pieces have more vertices than triangles, where a wall should have about half as many.
+And coarse copies save next to nothing. Leave it off if the model marks a seam by giving its two sides
+separate `vt` lines with equal numbers, since joining takes those for repeats.
+
+With it, corners on one photograph share a vertex in their piece if their positions round to the same
+numbers and their spots are equal as scanned, whichever lines they name and however they're spelled.
+**Spots that differ as scanned are a seam, and stay apart even if they round alike.** A joined vertex
+counts once toward `--max-vertices`, and coarse copies are made from the joined pieces. Faces are cut,
+counted and reported just as without the option. The manifest's `settings` gain `"join": true`.
+
+A wall of 320,000 triangles with every line repeated went from 960,000 vertices to 169,000, and its
+copies from all of its triangles to 6%, just as if it had no repeats. One of 20 million triangles
+(2.9 GB) took 31 seconds and 7 GB of memory.
+
 ## Coarse copies
 `--coarse DISTANCE` prints a second line, such as `coarse triangles: 14 of 32`, and adds to the output.
 The full pieces, notes.json and report.json are just as they are without it.
@@ -71,7 +88,7 @@ that it shows full. The two files have the notes in the same order, and mark the
 No point of the wall or its paint moves by more than DISTANCE. A copy keeps every vertex and edge on
 its piece's outline, a hole, a seam or a note's border, and any that another piece shares. So **many
 seams, notes or small pieces limit the saving**, and a model that repeats its `vt` lines for every face
-gets next to none. NOTES.md has the exact rules.
+gets next to none without `--join`. NOTES.md has the exact rules.
 
 With `--coarse 0.0005`, a carved wall of 4 million triangles, with a seam every 40 mm, kept 6% of them.
 That took 10 seconds on four cores. Each piece is thinned on one core, so as a single piece it took 30.
@@ -91,10 +108,14 @@ Proved:
 - No piece has more vertices than the limit.
 - Each position and spot goes to the nearest grid line, and each corner of a piece's triangles gets
   those very numbers. So a position that pieces share is the same in each.
-- Two corners share a vertex only if they name the same position and the same spot, on the same
-  photograph.
+- Two corners share a vertex only if they're on the same photograph. Without `--join`, two in a piece
+  share one just if they name the same position and the same spot. With it, they do just if their
+  positions round alike and their spots are equal as scanned.
+- Joining loses no triangle, and changes neither its face nor any of the numbers at its corners. So a
+  note marks the same part of the wall, joined or not.
 - Each triangle that a face is cut into survives if it has area on the grid. It's then in exactly
-  one piece, with that face's own corners and photograph. The pieces have no other triangles.
+  one piece, with that face's photograph and own corners, or with `--join` ones that have the same
+  numbers. The pieces have no other triangles.
 - A note lists each surviving triangle of its faces once, and no other. Its `collapsed_faces` are
   just those of its faces that have none.
 - The report lists a face as collapsed just if none of its triangles survives, and as partly
@@ -129,6 +150,7 @@ Only tested:
 - That no triangle of a copy lies partly in a note, and that a coarse note loses nothing but `faces`.
 - That a copy has no spare vertex, doubles no edge, is thinned well, and is the same on every run.
 - That `--coarse` changes nothing in the full pieces, notes.json or report.json.
+- That a joined export gets the same pieces and copies as one with no repeats.
 - That any model converts without a crash or an endless loop.
 - That the output is whole or absent after a kill, a power cut or a failing disk, and replaces nothing.
 
@@ -143,4 +165,5 @@ what they say. A border here is the edges that are left once those that run oppo
 test/large_wall.py checks the built program's output for a wall of 160,000 faces, by its own arithmetic.
 test/large_face.py does the same for single faces of 300,000 corners.
 test/coarse_copies.py does it for the coarse copies of 150 awkward walls, and of a carved one.
+test/joined_walls.py compares joined walls with the same ones unjoined, or exported without repeats.
 slow/coarse_walls.py, which is run by hand, times the copies of walls of 4 million triangles.
