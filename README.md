@@ -102,38 +102,45 @@ That took 10 seconds on four cores. Each piece is thinned on one core, so as a s
 ## What's proved, and what's tested
 The proofs begin with the model and the notes as they were read, once repeated corners are dropped, and
 end with the records that are then written as JSON. src/conversion.stet joins them up. They cover any
-run that finishes.
+run that finishes. Numbers are read to a billionth, and a photograph is known only by its `usemtl` name.
 
-Proved:
+Proved of the pieces, the notes and the report:
 - No piece has more vertices than the limit.
 - Each position and spot goes to the nearest grid line, and each corner of a piece's triangles gets
   those very numbers. So a position that pieces share is the same in each.
-- Two corners share a vertex only if they're on the same photograph. Without `--join`, two in a piece
-  share one just if they name the same position and the same spot. With it, they do just if their
+- Corners on different photographs never share a vertex. Two corners in a piece share one if they name
+  the same `v` and `vt` lines, and not otherwise. With `--join`, the test is instead that their
   positions round alike and their spots are equal as scanned.
 - Joining loses no triangle, and changes neither its face nor any of the numbers at its corners. So a
-  note marks the same part of the wall, joined or not.
+  note marks the same part of the full pieces, joined or not.
 - Each triangle that a face is cut into survives if it has area on the grid. It's then in exactly
-  one piece, with that face's photograph and own corners, or with `--join` ones that have the same
-  numbers. The pieces have no other triangles.
+  one piece, with that face's photograph and the numbers of its corners. The pieces have no other triangles.
 - A note lists each surviving triangle of its faces once, and no other. Its `collapsed_faces` are
-  just those of its faces that have none.
-- The report lists a face as collapsed just if none of its triangles survives, and as partly
-  collapsed just if some do, but fewer than its corners less two. It lists it as folded just if the
-  cutting found it so. No list has a face twice, and the lines, counts and totals are right.
+  exactly those of its faces that have no triangle left.
+- The report's `collapsed` are exactly the faces with no triangle left. Its `partly_collapsed` are
+  those with some left, but fewer than their corners less two. Its `folded` are those that the cutting
+  found to be folded. No list has a face twice, and the lines, counts and totals are right.
 - The manifest has each piece's photograph and counts, and the smallest box around its vertices.
-- A face that's found not to be sound is cut into two triangles fewer than it has corners, whose edges
-  add up to its outline. It's folded just if one of them faces backward in the chosen view, as scanned
-  or on the grid. So otherwise they cover just that face, twice over where it overlaps itself.
-- A face that's found to be sound is never folded, and each of its triangles has area and faces forward
-  on the grid, in the chosen view. So no triangle is written facing backward unless its face is
-  reported as folded. Finding which faces are sound, and choosing the view, are only tested.
-- A coarse copy is on its piece's photograph, and each corner of its triangles is one of the piece's
-  vertices, with the same numbers. No seam is merged. The manifest has each copy's name and counts.
-- The arithmetic that compares a gap with DISTANCE, or two directions with a right angle, is exact.
-  Finding the gaps and the directions is only tested.
 - The output is written only by one call of the library's all-or-nothing save, which is told to
   replace nothing. What that call then does is only tested.
+
+Proved of how a face is cut. The program looks at each face along one axis, and decides whether it's
+sound. These rules hold as seen along that axis. Choosing it, and deciding rightly, are only tested.
+- No triangle is written facing backward unless its face is reported as folded.
+- A face that's found sound is never folded, and each of its triangles has area and faces forward on
+  the grid. **That they cover the face is only tested.**
+- Any other face is cut into two triangles fewer than it has corners. It's folded if one of them faces
+  backward, as scanned or on the grid. If none does, it isn't folded, and they cover the face and
+  nothing else, twice over where it overlaps itself.
+
+Proved of the coarse copies:
+- A copy is on its piece's photograph. Each corner of its triangles is one of the piece's vertices,
+  with the same numbers, and no two of those are merged. That it keeps the piece's seams, outline and
+  holes is checked on every run, as described below.
+- The manifest has each copy's name and counts.
+- The arithmetic that compares a gap with DISTANCE, or two directions with a right angle, is exact.
+  Finding the gaps and the directions is only tested, and **so is the promise that nothing moves by
+  more than DISTANCE.**
 
 Only tested:
 - Reading the model and the notes, handing them on, and writing each record as JSON under the right name.
@@ -144,7 +151,9 @@ Only tested:
 - That a sound face gets no hairlines where there's room.
 - That a face which only touches itself isn't called folded, and that a bow tie is, even on an uneven
   wall.
-- That pieces are compact and well filled, and that none is empty, spans a wide gap or has a spare vertex.
+- That pieces are compact and well filled, and that none is empty or has a spare vertex.
+- That no piece spans a wide gap, where the parts lie in a row. Where walls face each other, a piece
+  can hold some of both, though they're far apart. REVIEWS.md has that bug.
 - That no point of a piece is more than DISTANCE from its copy, and that each triangle of a copy has
   area and faces as the piece does at its corners.
 - That no triangle of a copy lies partly in a note, and that a coarse note loses nothing but `faces`.
