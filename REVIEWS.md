@@ -64,3 +64,58 @@ README.md or NOTES.md allows each of these. Each was tried, gives no warning, an
 - Size: single faces of 100,000 corners in nine shapes, 200,000 notes on 2 million triangles, 80,000
   pieces, 100,000 stacked faces, fans, strips, and coordinates of ±4e9 on the finest grid. None took
   over 8 seconds. Two walls of 8 million triangles in all took 12.
+
+## 2027-01-09, a second look
+This looked where the review above didn't. One more bug was found. The one above is still there, since
+no code has changed.
+
+### Bug: a broken number from a Windows exporter is taken for 1 or -1
+**Input.** Programs built with Microsoft's C library from before 2015 print "not a number" as
+`-1.#IND00` or `1.#QNAN0`, and infinity as `1.#INF00`. So such an exporter writes those where it failed
+to work out a spot or a depth. Run `scanpieces broken.obj out` on this:
+
+    v 0 0 0
+    v 0.001 0 0
+    v 0 0.001 -1.#IND00
+    vt 0.5 0.5
+    vt 0.6 0.5
+    vt -1.#IND00 -1.#IND00
+    f 1/1 2/2 3/3
+
+**The right answer.** It's refused with exit code 1, naming line 3, or line 6 once that's mended.
+NOTES.md says that coordinates must be within ±4e9, and these aren't numbers at all. The same model is
+refused if they're spelled `nan`, `-nan(ind)` or `inf`.
+
+**What it did.** It exits with 0, warns of nothing, and the report lists no face. The third vertex is
+written as `[0,10,-10000,-100000,0]`. So a triangle 1 mm wide becomes a spike 1 m long, and is painted
+from the spot (-1, 0), which the model never gave.
+
+It happens in either number of a `vt`, and in the last of a `v`'s three. `vt 1.#QNAN0 1.#QNAN0` becomes
+(1, 0), and `vt 0.5 1.#INF00` becomes (0.5, 1). A `v` whose numbers are all broken is rightly refused.
+
+### For the owner to decide
+7. **A second `--notes` replaces the first, without a word.** With `--notes a.json --notes b.json`, as
+   for two scholars' files, it exits with 0 and notes.json has only the notes of b.json. The other
+   options also take their last value, but the manifest shows those.
+8. **If the summary can't be printed,** as with `> /dev/full`, the exit code is 101, which README.md
+   doesn't list. The output has been saved whole by then, so a script that tries again is refused.
+
+### What else was tried, and held
+- 150,000 faces cut out of random triangulations, with branching bridges, holes and pinches, on tilted
+  planes and up to 3.9e9 from the origin. None panicked. Of the 115,000 that were also checked by
+  separate arithmetic, each sound one came through whole and unreported, and each of the rest had its
+  exact area or was reported as folded. None was folded unless its numbers had been rounded.
+- 3,400 irregular meshes through the checks of test/coarse_copies.py, half of them joined: rings, balls,
+  steps, spirals and folded sheets, with round notes that overlap. The 500 flat ones lost every inner vertex.
+- The carved wall of NOTES.md kept about 6% when tilted, shuffled, cut by random diagonals, spread over
+  three photographs, or with its charts turned and shrunk.
+- Flat walls of four million triangles that were tilted, shuffled or of oblong cells. Their pieces were
+  compact and well filled at three limits. The slowest copy was the tilted wall's as a single piece,
+  which took 58 seconds, just within "about a minute".
+- Copies of cylinders, cones, grooves, long thin cells and hubs of up to 60,000 spokes. One face with
+  10,000 holes, one continued over 100,000 lines, and 2 million triangles with only CR endings. None
+  took over 8 seconds. Eight notes of 2 million faces each took 23 with `--coarse`.
+- A model that's overwritten while it's read is refused, and one that's renamed over is read as it was.
+  An output folder that appears during the run is left alone, and so is the target of a link named
+  `.partial-tree-of-NAME`. Signals and a limit on file size left no output. Notes of the wrong shape
+  are refused.
