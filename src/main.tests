@@ -347,6 +347,26 @@ test "a model that's cut within any statement is refused, whatever its line endi
   })
 }
 
+// Expects the run to be refused, with a message that begins this way, and to write nothing.
+fn expect_refused(text: Str, options: Str, exit_code: Int, start: Str) {
+  write_file("wall.obj", text)
+  run = run_command("wall.obj out {options}".trim())
+  expect run.exit_code == exit_code and run.stdout == ""
+  expect run.stderr.starts_with("scanpieces: {start}")
+  expect read_file("out/manifest.json") is none
+}
+
+const lower_half = "f 1/1 2/2 3/3\n"
+const upper_half = "f 1/1 3/3 4/4\n"
+
+test "a name that ends in a backslash doesn't swallow the next face" with scenarios {
+  with_tool(() => {
+    write_file("notes.json", `[{"text": "cartouche", "faces": [1]}]`)
+    text = "{square}{each("g east", "mtllib C:\\scans")}\\\n{lower_half}{upper_half}"
+    expect_refused(text, "--notes notes.json", 1, "wall.obj:9: ")
+  })
+}
+
 test "a last comment needs no ending" with scenarios {
   with_tool(() => {
     text = "{square}f 1/1 2/2 3/3 4/4\n# End of File"
