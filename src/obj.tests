@@ -138,6 +138,33 @@ test "line endings, comments and continued lines don't change a model" (seed: u3
   expect read_model(text) == expected
 }
 
+// One of each kind that's read or dropped.
+const every_statement: List<Text> = [
+  "v 1 2 3", "vt 0.5 1", "f 1/1 2/1 3/1", "usemtl a", "mtllib a", "usemap a", "maplib a", "g",
+  "o a", "s off", "mg 1", "vn 0 0 1", "vp 0.5", "l 1 2", "p 1",
+]
+
+test "no statement is ever read as part of another" (seed: u32) {
+  var rng = random.new(seed)
+  earlier = every_statement[rng.below(every_statement.size)]
+  gaps: List<Text> = [" ", "\t", "\\\n"]
+  for later in every_statement {
+    var text = "{header}{earlier}"
+    extra_lines = rng.below(3)
+    text.add(" \\\n".repeat(extra_lines))
+    text.add("{" ".repeat(rng.below(2))}\\{line_endings[rng.below(4)]}{" ".repeat(rng.below(2))}")
+    text.add("{later.replace(" ", gaps[rng.below(3)])}\nf 1/1 2/1 3/1")
+    expect read_model(text) fails Invalid { .. }
+    _ = read_model(text) catch e { expect e.line == 6 + extra_lines }
+  }
+}
+
+test "a continued line may begin with any word that isn't a keyword" {
+  word = each("vault", "f1", "g.1", "F", "usemtls", "surf", "east f")
+  model = read_model("{header}g \\\n{word}\nusemtl \\\n{word}\nf 1/1 2/1 3/1")
+  expect model.photographs == [word] and model.faces.size == 1
+}
+
 // Returns an index as OBJ writes it, counted from the start or from the end.
 fn either_way(index: Int, count: Int, edit rng: random.Rng) -> Int {
   if rng.below(2) == 0 { index + 1 } else { index - count }
