@@ -40,6 +40,7 @@
 14. Joining loses no triangle, and changes none of the numbers at a triangle's corners. Two faces that
     lie on each other both keep their triangles.
 15. Each note marks the same part of the wall, joined or not.
+16. No face, position or spot is silently lost or misread.
 
 ## Other rules
 - A face isn't sound if its bridges cut it in two, as a slit does whose tip touches the far side.
@@ -60,7 +61,10 @@
 - A corner with no spot is refused, and so is one that names a `v` or `vt` from later in the file.
 - A photograph is known by its `usemtl` name, which is "" before the first. Material files aren't read.
 - A line ends with LF, CR LF or CR. One whose statement ends in `\` goes on to the next, even if that's
-  the end of a name. A `usemtl` name may contain `#`, so it can't be followed by a comment.
+  the end of a name. But if the next begins with the keyword of a statement that's read or dropped, as
+  a whole word, the model is refused at the line that ends in `\`. A `\` that's alone on its line, with
+  no statement begun, swallows nothing and is allowed. A comment is never continued.
+- A `usemtl` name may contain `#`, so it can't be followed by a comment.
 - A last line with no ending is refused with its own number, even if it continues a statement.
 - Normals, colors, groups, lines and points are dropped. Any other unknown statement is refused, and
   so is a model with no faces.

@@ -12,6 +12,7 @@ pub table Problem   | message: Str {
   bad_photograph    | "the photograph's name isn't UTF-8"
   unknown_statement | "this isn't a statement of a polygon model in OBJ format"
   unfinished_line   | "the file ends in the middle of a continued line"
+  swallows_next     | "this line ends in a backslash, but the next one begins a statement. Remove the backslash"
   cut_short         | "the last line has no ending, so the file may have been cut short. If it's whole, end the line"
   too_many          | "the model has over 2^32 positions, spots or faces"
   no_faces          | "the model has no faces"
@@ -19,10 +20,19 @@ pub table Problem   | message: Str {
 
 pub data Invalid { line: Int, problem: Problem }
 
-// These say nothing about the shape of a face or its place on a photograph.
-const ignored: List<Text> = [
-  "vn", "vp", "g", "o", "s", "mg", "l", "p", "mtllib", "maplib", "usemap",
-]
+type Kind = position | spot | face | photograph | dropped
+
+fn kind_of(keyword: [u8]) -> Kind? {
+  match keyword {
+    "v" => :position
+    "vt" => :spot
+    "f" => :face
+    "usemtl" => :photograph
+    // These say nothing about the shape of a face or its place on a photograph.
+    "vn" | "vp" | "g" | "o" | "s" | "mg" | "l" | "p" | "mtllib" | "maplib" | "usemap" => :dropped
+    else => none
+  }
+}
 
 const byte_order_mark = "\u{feff}"
 
@@ -59,8 +69,13 @@ fn Reader.add_one_line(edit self, line: [u8], is_ended: Bool) {
     fail Invalid { line: @lines_read, problem: :cut_short }
   }
 
-  if text.strip_suffix("\\") is some(start) {
-    @continued.extend(start)
+  start = text.strip_suffix("\\")
+  if not @continued.trim_start().is_empty() and begins_statement(start else text) {
+    fail Invalid { line: @lines_read - 1, problem: :swallows_next }
+  }
+
+  if start is some(begun) {
+    @continued.extend(begun)
     @continued.push(' ')
     return
   }
@@ -77,6 +92,10 @@ pub fn Reader.finish(take self) -> Model {
   take @model
 }
 
+fn begins_statement(text: [u8]) -> Bool {
+  text.words().first() is some(word) and kind_of(word) is not none
+}
+
 // Exporters write names such as "Material #25", so a `usemtl` statement has no comment.
 fn without_comment(line: [u8], earlier: [u8]) -> [u8] {
   from line
@@ -90,19 +109,20 @@ fn Reader.invalid(self, problem: Problem) -> Invalid { Invalid { line: @statemen
 fn Reader.add_statement(edit self, statement: [u8]) {
   keyword = statement.words().first() else return
   rest = statement[keyword.size..]
-  if keyword == "v".bytes {
-    @model.positions.push(
+  kind = kind_of(keyword) else fail @invalid(:unknown_statement)
+  match kind {
+    :position => @model.positions.push(
       read_coordinates(rest, required: 3, kept: 3) else fail @invalid(:bad_position)
     )
-  } else if keyword == "vt".bytes {
-    [u, v, _] = read_coordinates(rest, required: 1, kept: 2) else fail @invalid(:bad_spot)
-    @model.spots.push([u, v])
-  } else if keyword == "f".bytes {
-    @add_face(rest)
-  } else if keyword == "usemtl".bytes {
-    @photograph = @photograph_id(rest.trim().utf8() else fail @invalid(:bad_photograph))
-  } else if not ignored.any(word => word.bytes == keyword) {
-    fail @invalid(:unknown_statement)
+    :spot => {
+      [u, v, _] = read_coordinates(rest, required: 1, kept: 2) else fail @invalid(:bad_spot)
+      @model.spots.push([u, v])
+    }
+    :face => @add_face(rest)
+    :photograph => {
+      @photograph = @photograph_id(rest.trim().utf8() else fail @invalid(:bad_photograph))
+    }
+    :dropped => {}
   }
 }
 
