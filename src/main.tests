@@ -367,6 +367,18 @@ test "a name that ends in a backslash doesn't swallow the next face" with scenar
   })
 }
 
+test "a number that a Windows exporter failed to work out is refused" with scenarios {
+  (depth, spot, refused) = each(
+    ("-1.#IND00", "0.5 0.6", "wall.obj:3: a position needs"),
+    ("0", "1.#QNAN0 1.#QNAN0", "wall.obj:6: a spot needs"),
+  )
+  with_tool(() => {
+    text =
+      "v 0 0 0\nv 0.001 0 0\nv 0 0.001 {depth}\nvt 0.5 0.5\nvt 0.6 0.5\nvt {spot}\n{lower_half}"
+    expect_refused(text, "", 1, refused)
+  })
+}
+
 test "a last comment needs no ending" with scenarios {
   with_tool(() => {
     text = "{square}f 1/1 2/2 3/3 4/4\n# End of File"
