@@ -165,6 +165,44 @@ test "a continued line may begin with any word that isn't a keyword" {
   expect model.photographs == [word] and model.faces.size == 1
 }
 
+const failed_numbers: List<Text> = [
+  "nan", "-nan(ind)", "inf", "-1.#IND00", "1.#QNAN0", "1.#SNAN", "1.#INF00e+000", "1.#J", "1.$",
+  "20.#",
+]
+
+test "a failed number is refused wherever it stands in a position or a spot" (seed: u32) {
+  var rng = random.new(seed)
+  (keyword, count, problem) = if rng.below(2) == 0 {
+    ("v", rng.between(3, 7), Problem.bad_position)
+  } else {
+    ("vt", rng.between(1, 3), Problem.bad_spot)
+  }
+
+  var numbers = List.filled_by(count, _ => "{rng.below(9)}.{"5".repeat(rng.below(2))}")
+  numbers[rng.below(count)] = failed_numbers[rng.below(failed_numbers.size)]
+  var text = "{header}{keyword}"
+  for number in numbers {
+    text.add("{if rng.below(4) == 0 { "\\\n" } else { " " }}{number}")
+  }
+
+  text.add("{if rng.below(2) == 0 { " # in C:\\scans\\" } else { "" }}\nf 1/1 2/1 3/1")
+  expect read_model(text) fails Invalid { line: 6, .. }
+  _ = read_model(text) catch e { expect e.problem == problem }
+}
+
+test "any other # begins a comment, and a broken normal is dropped" {
+  (written, meant) = each(
+    ("v 1 2 3#origin", "v 1 2 3"),
+    ("v 1 2 3. # 1.#IND00", "v 1 2 3"),
+    ("vt 0.5#1.#IND00", "vt 0.5"),
+    ("vn -1.#IND00 -1.#IND00 -1.#IND00", ""),
+    ("g no.#1\\", ""),
+    ("#.#", ""),
+  )
+  expect read_model("{header}{written}\nf 1/1 2/1 3/1")
+    == read_model("{header}{meant}\nf 1/1 2/1 3/1")
+}
+
 // Returns an index as OBJ writes it, counted from the start or from the end.
 fn either_way(index: Int, count: Int, edit rng: random.Rng) -> Int {
   if rng.below(2) == 0 { index + 1 } else { index - count }
