@@ -65,6 +65,8 @@
   a whole word, the model is refused at the line that ends in `\`. A `\` that's alone on its line, with
   no statement begun, swallows nothing and is allowed. A comment is never continued.
 - A `usemtl` name may contain `#`, so it can't be followed by a comment.
+- In a `v` or `vt`, a number with `#` directly after its decimal point, such as `-1.#IND00`, is refused
+  just as `nan` is. That `#` begins no comment. A broken normal is dropped like any other.
 - A last line with no ending is refused with its own number, even if it continues a statement.
 - Normals, colors, groups, lines and points are dropped. Any other unknown statement is refused, and
   so is a model with no faces.

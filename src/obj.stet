@@ -96,12 +96,19 @@ fn begins_statement(text: [u8]) -> Bool {
   text.words().first() is some(word) and kind_of(word) is not none
 }
 
-// Exporters write names such as "Material #25", so a `usemtl` statement has no comment.
+// `earlier` is the part of the statement that came before this line.
 fn without_comment(line: [u8], earlier: [u8]) -> [u8] {
   from line
 
-  is_name = (earlier.words().first() else line).starts_with("usemtl")
-  if is_name { line } else { line.cut('#').0.trim_end() }
+  at = line.find('#') else return line
+  before = line[..at]
+  match kind_of(earlier.words().first() else before.words().first() else "") {
+    // Exporters write names such as "Material #25", so a name can't be followed by a comment.
+    some(:photograph) => line
+    // Some write a failed number as -1.#IND00. Its # is kept, so that it isn't taken for -1.
+    some(:position | :spot) if before.ends_with(".") => line[..at + 1]
+    else => before.trim_end()
+  }
 }
 
 fn Reader.invalid(self, problem: Problem) -> Invalid { Invalid { line: @statement_line, problem } }
