@@ -379,6 +379,15 @@ test "a number that a Windows exporter failed to work out is refused" with scena
   })
 }
 
+test "a second file of notes is refused" with scenarios {
+  with_tool(() => {
+    write_file("paint.json", `[{"text": "red ochre", "faces": [1]}]`)
+    write_file("signs.json", `[{"text": "cartouche", "faces": [2]}]`)
+    options = "--notes paint.json --notes signs.json"
+    expect_refused(square + lower_half + upper_half, options, 2, "--notes")
+  })
+}
+
 test "a last comment needs no ending" with scenarios {
   with_tool(() => {
     text = "{square}f 1/1 2/2 3/3 4/4\n# End of File"
