@@ -388,6 +388,36 @@ test "a second file of notes is refused" with scenarios {
   })
 }
 
+test "a run that succeeds has the notes of every file that was named" with scenarios {
+  (count, separator, is_spread) = (each(0..4), each(" ", "="), each(false, true))
+  with_tool(() => {
+    var words: List<Text> = ["wall.obj", "out", "--join"]
+    for at in 0..count {
+      write_file("{at}.json", `[{"faces":[1],"by":"scholar ` + "{at}\"\}]")
+      words.insert(if is_spread { 2 * at } else { words.size }, "--notes{separator}{at}.json")
+    }
+
+    run = run_command(words.join(" "))
+    saved = read_file("out/notes.json")
+    if run.exit_code == 0 {
+      for at in 0..count { expect (saved else "").contains("scholar {at}") }
+    } else {
+      expect count > 1 and run.exit_code == 2 and saved is none
+      expect run.stderr.contains("--notes") and run.stderr.contains("in one file")
+    }
+  })
+}
+
+test "any other option takes its last value" with scenarios {
+  with_tool(() => {
+    earlier = "--max-vertices 3 --grid 1 --spot-grid 1 --coarse 1 --join"
+    later = "--max-vertices 9 --grid 0.1 --spot-grid 0.2 --coarse 0.3 --join"
+    expect run_command("wall.obj twice {earlier} {later}").exit_code == 0
+    expect run_command("wall.obj once {later}").exit_code == 0
+    expect read_file("twice/manifest.json") == read_file("once/manifest.json")
+  })
+}
+
 test "a last comment needs no ending" with scenarios {
   with_tool(() => {
     text = "{square}f 1/1 2/2 3/3 4/4\n# End of File"
