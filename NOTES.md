@@ -40,7 +40,7 @@
 14. Joining loses no triangle, and changes none of the numbers at a triangle's corners. Two faces that
     lie on each other both keep their triangles.
 15. Each note marks the same part of the wall, joined or not.
-16. No face, position or spot is silently lost or misread.
+16. No face, position or spot is silently lost or misread, and no notes are silently dropped.
 
 ## Other rules
 - A face isn't sound if its bridges cut it in two, as a slit does whose tip touches the far side.

@@ -14,12 +14,14 @@ That creates the folder tmp/wall, and prints:
 
 | Option | Default | Meaning |
 |-|-|-|
-| `--notes PATH` | none | The notes to remap |
+| `--notes PATH` | none | The notes to remap, all in one file. Giving it twice is a bad option |
 | `--max-vertices N` | 65535 | The most vertices in one piece, 3 or more |
 | `--grid STEP` | 0.0001 | The grid's step for positions, in the model's units |
 | `--spot-grid STEP` | 0.00001 | The grid's step for spots, where a photograph is 1 wide |
 | `--coarse DISTANCE` | none | Adds coarse copies, in which nothing moves further than this, in the model's units. It takes the same numbers as `--grid` |
 | `--join` | off | Shares vertices even where the model repeats its `v` or `vt` lines |
+
+Any other option that's repeated takes its last value.
 
 The output folder must be new. The exit code is 1 for a mistake in the model or the notes, 2 for a
 bad option, a file that can't be read or an output that exists, and 3 if saving failed. A run that's

@@ -185,8 +185,21 @@ fn run(options: Options) {
   if options.coarse is not none { Console.print(converted.manifest.coarse_summary()) }
 }
 
+// `cli` keeps an option's last value, which would drop the other notes. It could collect them in a
+// list, but its help would then say that `--notes` can be repeated.
+fn read_options() -> Options {
+  options = cli.read<Options>("scanpieces")
+  words = Env.args()
+  end = words.find_where(word => word == "--") else words.size
+  if words[..end].count(word => word == "--notes" or word.starts_with("--notes=")) > 1 {
+    fail cli.invalid("scanpieces", "--notes can only be given once, so put the notes in one file")
+  }
+
+  options
+}
+
 fn main() -> u8 {
-  options = cli.read<Options>("scanpieces") catch e { return cli.report(e) }
+  options = read_options() catch e { return cli.report(e) }
   run(options) catch e {
     return io.report(e.trouble.exit_code, "scanpieces: {system.unquoted_line(e.message)}")
   }

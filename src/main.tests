@@ -408,6 +408,13 @@ test "a run that succeeds has the notes of every file that was named" with scena
   })
 }
 
+test "a folder may be called --notes" with scenarios {
+  with_tool(() => {
+    write_file("notes.json", "[]")
+    expect run_command("--notes notes.json -- wall.obj --notes").exit_code == 0
+  })
+}
+
 test "any other option takes its last value" with scenarios {
   with_tool(() => {
     earlier = "--max-vertices 3 --grid 1 --spot-grid 1 --coarse 1 --join"
