@@ -425,6 +425,18 @@ test "any other option takes its last value" with scenarios {
   })
 }
 
+test "two photographs with one `usemtl` name are refused" with scenarios {
+  (first, second, line) = each(
+    ("mtllib east.mtl\nusemtl material_0", "mtllib west.mtl\nusemtl material_0", 14),
+    ("usemap Map #1", "usemap Map #2", 12),
+  )
+  with_tool(() => {
+    text = "{square}{first}\n{lower_half}{second}\n{upper_half}"
+    expect_refused(text, "", 1, "wall.obj:{line}: ")
+    expect run_command("wall.obj out").stderr.contains("each photograph its own usemtl name")
+  })
+}
+
 test "a last comment needs no ending" with scenarios {
   with_tool(() => {
     text = "{square}f 1/1 2/2 3/3 4/4\n# End of File"
