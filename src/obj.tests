@@ -101,6 +101,44 @@ test "a model reads back as it was written, however its statements are mixed" (s
   expect read_model(text) == model
 }
 
+// A piece is proved to be on one photograph, so this keeps different names out of one piece.
+test "faces are on one photograph just if all their names agree, or else the model is refused" (
+  seed: u32,
+) {
+  var rng = random.new(seed), text: Text = header, line = 6, mixed_at: Int? = none
+  keywords: List<Text> = ["usemtl", "mtllib", "usemap"]
+  choices: List<Text> = ["", "a", "a #1", "a #2"]
+  var names = List.filled(3, choices[0]), face_names = List<List<Text>>()
+  for _ in 0..rng.between(1, 6) {
+    for _ in 0..rng.below(4) {
+      kind = rng.below(3)
+      names[kind] = choices[rng.below(choices.size)]
+      is_continued = rng.below(4) == 0
+      text.add("{keywords[kind]} {if is_continued { "\\\n" } else { "" }}{names[kind]}\n")
+      line += 1 + Int(is_continued)
+    }
+
+    if face_names.any(earlier => earlier[0] == names[0] and earlier != names) {
+      mixed_at = mixed_at else line
+    }
+
+    text.add("f 1/1 2/1 3/1\n")
+    line += 1
+    face_names.push(names)
+  }
+
+  model = read_model(text) catch e {
+    expect e.line == mixed_at
+    return
+  }
+
+  for at, face in model.faces {
+    for other_at, other in model.faces {
+      expect (face.photograph == other.photograph) == (face_names[at] == face_names[other_at])
+    }
+  }
+}
+
 const statements: List<List<Text>> = [
   ["v", "1", "2", "3"],
   ["vt", "0.5", "1"],
