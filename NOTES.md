@@ -41,6 +41,7 @@
     lie on each other both keep their triangles.
 15. Each note marks the same part of the wall, joined or not.
 16. No face, position or spot is silently lost or misread, and no notes are silently dropped.
+17. Faces under different `usemtl`, `mtllib` or `usemap` names never share a piece.
 
 ## Other rules
 - A face isn't sound if its bridges cut it in two, as a slit does whose tip touches the far side.
@@ -60,11 +61,14 @@
   corners would be left, it's collapsed, and counted as it was written.
 - A corner with no spot is refused, and so is one that names a `v` or `vt` from later in the file.
 - A photograph is known by its `usemtl` name, which is "" before the first. Material files aren't read.
+- A face comes under the latest `mtllib` and the latest `usemap` before it, or an empty one if there's
+  none. It's refused if an earlier face has its `usemtl` name, but came under a different one of
+  either, even if one of the two faces collapses. Names are compared exactly as they're written.
 - A line ends with LF, CR LF or CR. One whose statement ends in `\` goes on to the next, even if that's
   the end of a name. But if the next begins with the keyword of a statement that's read or dropped, as
   a whole word, the model is refused at the line that ends in `\`. A `\` that's alone on its line, with
   no statement begun, swallows nothing and is allowed. A comment is never continued.
-- A `usemtl` name may contain `#`, so it can't be followed by a comment.
+- A `usemtl`, `mtllib` or `usemap` name may contain `#`, so it can't be followed by a comment.
 - In a `v` or `vt`, a number with `#` directly after its decimal point, such as `-1.#IND00`, is refused
   just as `nan` is. That `#` begins no comment. A broken normal is dropped like any other.
 - A last line with no ending is refused with its own number, even if it continues a statement.

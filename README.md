@@ -38,6 +38,9 @@ A model of 20 million triangles (1.2 GB) took 24 seconds and 3 GB of memory.
 The **model** is a Wavefront OBJ file. `v` gives a position, `vt` a spot, `f` a face of
 `position/spot` corners, and `usemtl` names the photograph for the faces after it.
 
+**Give each photograph its own `usemtl` name.** A model is refused if faces with the same one come under
+different `mtllib` or `usemap` names, as they may when two exports are put in one file.
+
 A model is refused if its last line has no ending, and holds anything but blanks or a comment, since
 the file may have been cut short. If it's whole, end the line. A cut between two lines can't be
 noticed, and nor can one that leaves only blanks or a comment on the last line.
@@ -98,7 +101,8 @@ That took 10 seconds on four cores. Each piece is thinned on one core, so as a s
 ## Limits
 - About 1 in 100 bow ties on a very rough wall, with relief a tenth of their width, passes as sound.
 - A face that laps over itself may be covered twice, unreported, and one that touches itself other than at a bridge may get hairlines.
-- Only `usemtl` starts a photograph, so faces that differ only in `usemap` or `mtllib` share vertices.
+- Two exports in one file whose `usemtl`, `mtllib` and `usemap` names all agree can't be told apart, so
+  they're taken for one photograph.
 - Numbers above 2^53 are written exactly, but a JavaScript viewer would round them.
 
 ## What's proved, and what's tested

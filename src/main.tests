@@ -437,6 +437,18 @@ test "two photographs with one `usemtl` name are refused" with scenarios {
   })
 }
 
+test "harmless backslashes, comments and repeated names still convert" with scenarios {
+  with_tool(() => {
+    text = "# from C:\\scans\\\nv 0 0 0#origin\nv 1. 0 0 # 1.#IND00 before it was mended\n"
+      + "v 1 1 0\nv 0 1 0\nv 2 0 0\nv 2 1 0\nvt 0 0\nvt 0.5 0\nvt 0.5 1\nvt 0 1\nvt 1 0\nvt 1 1\n"
+      + "vn -1.#IND00 -1.#IND00 -1.#IND00\ng east \\\nvault\n"
+      + "mtllib east.mtl\nusemtl east\nf 1/1 2/2 \\\n3/3\n"
+      + "mtllib west.mtl\nusemtl west\nf 2/2 5/5 6/6 3/3\n"
+      + "usemtl east\nmtllib east.mtl\nf 1/1 3/3 4/4\n"
+    expect_unreported(text, "", "3 faces became 4 triangles in 2 pieces")
+  })
+}
+
 test "a last comment needs no ending" with scenarios {
   with_tool(() => {
     text = "{square}f 1/1 2/2 3/3 4/4\n# End of File"

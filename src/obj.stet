@@ -10,6 +10,7 @@ pub table Problem   | message: Str {
   no_such_spot      | "a corner names a spot that no earlier line gives"
   too_few_corners   | "a face needs at least three corners"
   bad_photograph    | "the photograph's name isn't UTF-8"
+  mixed_photographs | "an earlier face has the same usemtl name, but a different mtllib or usemap. Give each photograph its own usemtl name"
   unknown_statement | "this isn't a statement of a polygon model in OBJ format"
   unfinished_line   | "the file ends in the middle of a continued line"
   swallows_next     | "this line ends in a backslash, but the next one begins a statement. Remove the backslash"
@@ -20,7 +21,7 @@ pub table Problem   | message: Str {
 
 pub data Invalid { line: Int, problem: Problem }
 
-type Kind = position | spot | face | photograph | dropped
+type Kind = position | spot | face | photograph | library | map | dropped
 
 fn kind_of(keyword: [u8]) -> Kind? {
   match keyword {
@@ -28,18 +29,25 @@ fn kind_of(keyword: [u8]) -> Kind? {
     "vt" => :spot
     "f" => :face
     "usemtl" => :photograph
+    "mtllib" => :library
+    "usemap" => :map
     // These say nothing about the shape of a face or its place on a photograph.
-    "vn" | "vp" | "g" | "o" | "s" | "mg" | "l" | "p" | "mtllib" | "maplib" | "usemap" => :dropped
+    "vn" | "vp" | "g" | "o" | "s" | "mg" | "l" | "p" | "maplib" => :dropped
     else => none
   }
 }
 
 const byte_order_mark = "\u{feff}"
 
+// The names in the latest `mtllib` and `usemap`. They're only compared, so they needn't be UTF-8.
+data Source { library: List<u8> = [], map: List<u8> = [] }
+
 pub type Reader {
   model: Model = Model {},
   photograph_ids: Map<Text, u32> = Map(),
   photograph: u32? = none,
+  source: Source = Source {},
+  photograph_sources: Map<u32, Source> = Map(),  // Each is from the photograph's first face.
   lines_read: Int = 0,
   statement_line: Int = 1,
   continued: List<u8> = [],  // These are the earlier lines of a statement that isn't finished.
@@ -104,7 +112,7 @@ fn without_comment(line: [u8], earlier: [u8]) -> [u8] {
   before = line[..at]
   match kind_of(earlier.words().first() else before.words().first() else "") {
     // Exporters write names such as "Material #25", so a name can't be followed by a comment.
-    some(:photograph) => line
+    some(:photograph | :library | :map) => line
     // Some write a failed number as -1.#IND00. Its # is kept, so that it isn't taken for -1.
     some(:position | :spot) if before.ends_with(".") => line[..at + 1]
     else => before.trim_end()
@@ -129,6 +137,8 @@ fn Reader.add_statement(edit self, statement: [u8]) {
     :photograph => {
       @photograph = @photograph_id(rest.trim().utf8() else fail @invalid(:bad_photograph))
     }
+    :library => @source.library = rest.trim()
+    :map => @source.map = rest.trim()
     :dropped => {}
   }
 }
@@ -172,6 +182,10 @@ fn Reader.add_face(edit self, text: [u8]) {
   @model.corners.extend(if kept.size < 3 { written } else { kept })
   end = @model.corners.size
   photograph = @photograph else @photograph_id("")
+  if @photograph_sources.get_or_insert_by(photograph, () => @source) != @source {
+    fail @invalid(:mixed_photographs)
+  }
+
   @model.faces.push(Face { start, end, photograph, line: @statement_line })
 }
 

@@ -254,6 +254,16 @@ test "a photograph's name that isn't UTF-8 is refused, since mending it could jo
   }
 }
 
+test "an `mtllib` or `usemap` name needn't be UTF-8, and is compared by its bytes" {
+  var reader = Reader.new()
+  for line in header.lines() { reader.add_line("{line}\n") }
+  keyword = each("mtllib", "usemap")
+  reader.add_line(concat([keyword, " wall", [0xe9], "\n"]))
+  reader.add_line("f 1/1 2/1 3/1\n")
+  reader.add_line(concat([keyword, " wall", [0xe8], "\n"]))
+  expect reader.add_line("f 1/1 2/1 3/1\n") fails Invalid { line: 9, problem: :mixed_photographs }
+}
+
 const mistakes: List<(Text, Problem)> = [
   ("v 1 2", :bad_position),
   ("v 1 2 nan", :bad_position),
