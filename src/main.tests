@@ -449,6 +449,22 @@ test "harmless backslashes, comments and repeated names still convert" with scen
   })
 }
 
+test "two bands that face each other across a wide gap get a piece each" with scenarios {
+  with_tool(() => {
+    var text = "vt 0 0\n"
+    for z in [0, 40] {
+      for x in 0..50 { text.add("v {x} 0 {z}\nv {x} 1 {z}\n") }
+      for x in 0..49 {
+        low = 2 * x - 100
+        text.add("f {low}/1 {low + 2}/1 {low + 3}/1 {low + 1}/1\n")
+      }
+    }
+
+    expect_unreported(text, "--max-vertices 200", "98 faces became 196 triangles in 2 pieces")
+    expect vertex_counts() == [100, 100]
+  })
+}
+
 test "a last comment needs no ending" with scenarios {
   with_tool(() => {
     text = "{square}f 1/1 2/2 3/3 4/4\n# End of File"

@@ -1,0 +1,49 @@
+#!/usr/bin/env python3
+"""Checks that large walls which face each other never share a piece, and are still shared out well."""
+import json
+import math
+import os
+import shutil
+import subprocess
+import time
+
+LIMIT = 65535  # A full piece of 1 mm squares is 256 mm wide.
+
+
+def turned(point, angle):
+    """Turns a point about the z axis, and then about the x axis."""
+    (x, y, z), cos, sin = point, math.cos(angle), math.sin(angle)
+    x, y = x * cos - y * sin, x * sin + y * cos
+    return x, y * cos - z * sin, y * sin + z * cos
+
+
+def check(name, walls, angle=0):
+    """Each wall is (columns, rows, y, width of a square), in mm. Its spots have its number as u."""
+    with open("walls.obj", "w") as file:
+        for number, (columns, rows, y, size) in enumerate(walls):
+            file.write(f"vt {number} 0\n")
+            for z in range(rows + 1):
+                points = (turned((x * size, y, z * size), angle) for x in range(columns + 1))
+                file.writelines("v %.2fe-3 %.2fe-3 %.2fe-3\n" % point for point in points)
+            for z in range(rows):
+                for x in range(columns):
+                    low = (z - rows - 1) * (columns + 1) + x
+                    high = low + columns + 1
+                    file.write(f"f {low}/-1 {low + 1}/-1 {high + 1}/-1 {high}/-1\n")
+
+    shutil.rmtree("out", ignore_errors=True)
+    started = time.monotonic()
+    subprocess.run([os.environ["PROGRAM"], "walls.obj", "out"], check=True)
+    print(f"{name} took {time.monotonic() - started:.1f} s")
+    with open("out/manifest.json") as file:
+        listings = json.load(file)["pieces"]
+    for listing in listings:
+        with open(f"out/{listing['file']}") as file:
+            assert len({vertex[3] for vertex in json.load(file)["vertices"]}) == 1, (name, listing)
+
+    fewest = sum(math.ceil((columns + 1) * (rows + 1) / LIMIT) for columns, rows, _, _ in walls)
+    assert len(listings) <= 1.25 * fewest, name
+
+
+check("two bands", [(6000, 30, 0, 1), (6000, 30, 1500, 1)])
+check("two walls", [(1030, 520, 0, 1), (1030, 520, 700, 1)])
