@@ -71,3 +71,98 @@ test "a piece crosses the narrow gaps, and none that's far wider than a full pie
     expect grown.size == 1
   }
 }
+
+type Vector = [F64; 3]
+
+// Returns bands, blocks and flakes of squares, whose widths are among `sizes`. They lie in all
+// three planes, so they face each other, meet and form bends. The whole is then turned.
+fn scattered_parts(edit rng: random.Rng, spread: Int, sizes: [Int]) -> Surface {
+  var text = "vt 0 0\n"
+  angles = List.filled_by(3, _ => if rng.below(3) == 0 { 0.0 } else { rng.float() * 6.3 })
+  for _ in 0..rng.between(2, 7) {
+    columns = 1 + rng.below(2.pow(rng.below(6)))
+    rows = 1 + rng.below(40 / columns).isqrt()
+    (size, along, is_upright) = (sizes[rng.below(sizes.size)], rng.below(3), rng.below(2))
+    origin = List.filled_by(3, _ => rng.below(spread) * rng.below(2))
+    for row in 0..=rows {
+      for column in 0..=columns {
+        var point: Vector = [F64(origin[0]), F64(origin[1]), F64(origin[2])]
+        point[along] += F64(column * size)
+        point[(along + 1 + is_upright) % 3] += F64(row * size)
+        text.add("v {turned(point, angles).map(number => number.to_fixed(4)).join(" ")}\n")
+      }
+    }
+
+    for row in 0..rows {
+      for column in 0..columns {
+        low = (row - rows - 1) * (columns + 1) + column
+        text.add("f {low}/1 {low + 1}/1 {low + columns + 2}/1 {low + columns + 1}/1\n")
+      }
+    }
+  }
+
+  Surface.of(read_model(text), 0.001, 1)
+}
+
+fn turned(point: Vector, angles: [F64]) -> Vector {
+  var moved = point
+  for angle in angles {
+    [x, y, z] = moved
+    moved = [z, x * angle.cos() - y * angle.sin(), x * angle.sin() + y * angle.cos()]
+  }
+
+  moved
+}
+
+fn length(a: Vector, b: Vector) -> F64 { [0, 1, 2].sum(axis => (a[axis] - b[axis]).powi(2)).sqrt() }
+
+fn triangles_in(surface: Surface, piece: Piece) -> List<List<Vector>> {
+  piece.triangles.map(indexed => indexed.source.corners.map(corner => {
+    [x, y, z] = surface.positions[corner.position]
+    [F64(x), F64(y), F64(z)]
+  }))
+}
+
+// Each triangle here is half a square, whose side is its shortest.
+fn full_width(triangles: [List<Vector>], limit: Int) -> F64 {
+  sides = triangles.sum(t => min(length(t[0], t[1]), min(length(t[1], t[2]), length(t[2], t[0]))))
+  sides / F64(triangles.size) * F64(limit).sqrt()
+}
+
+fn are_near(a: [Vector], b: [Vector], gap: F64) -> Bool {
+  a.any(corner => b.any(other => length(corner, other) <= gap))
+}
+
+test "no piece holds parts that are far apart, whatever their shapes and however they're turned" (
+  seed: u32,
+) {
+  var rng = random.new(seed)
+  side = rng.between(2, 16)
+  surface = scattered_parts(edit rng, 4 * side, if rng.below(2) == 0 { [1] } else { [1, 1, 3, 20] })
+  for piece in pieces(surface, side * side) {
+    var unreached = triangles_in(surface, piece)
+    widest = 1.25 * full_width(unreached, side * side)
+    var reached = unreached.split_off(unreached.size - 1)
+    while reached.pop() is some(triangle) {
+      reached.extend(unreached.filter(other => are_near(triangle, other, widest)))
+      unreached.retain(other => not are_near(triangle, other, widest))
+    }
+
+    expect unreached.size == 0
+  }
+}
+
+test "a piece with room to spare leaves nothing near it to a later piece" (seed: u32) {
+  var rng = random.new(seed)
+  side = rng.between(2, 16)
+  surface = scattered_parts(edit rng, 2 * side, [1])
+  grown = pieces(surface, side * side)
+  for at, piece in grown {
+    if piece.vertices.size + 3 > piece.limit { continue }
+    held = triangles_in(surface, piece)
+    near = 0.95 * full_width(held, side * side)
+    for later in grown[at + 1..].flat_map(other => triangles_in(surface, other)) {
+      expect not held.any(triangle => are_near(triangle, later, near))
+    }
+  }
+}
