@@ -42,6 +42,9 @@
 15. Each note marks the same part of the wall, joined or not.
 16. No face, position or spot is silently lost or misread, and no notes are silently dropped.
 17. Faces under different `usemtl`, `mtllib` or `usemap` names never share a piece.
+18. No piece holds parts that are far apart, whatever their shapes and however they're turned. Any of
+    its triangles can be reached from any other, through the piece's own triangles, without crossing
+    a gap over 1.25 times as wide as a full piece of them.
 
 ## Other rules
 - A face isn't sound if its bridges cut it in two, as a slit does whose tip touches the far side.
@@ -88,8 +91,11 @@
   shows over twice as much as a string around the corners would hold along the first.
 - A face that can't be split without a triangle facing backward, such as a bow tie, is still
   converted, and is reported as `folded`.
-- A piece is on one photograph. It may hold nearby parts that don't touch, but not distant ones: it
-  crosses a gap about as wide as a full piece of its triangles would be, and no wider.
+- A piece that has room gathers parts that don't touch it, across a gap up to about a full piece wide.
+  A *gap* is the straight line between the nearest corners of two triangles. A *full piece* is
+  √limit times the mean of √(2 × area) over the piece's triangles, so 0.26 m for 1 mm squares.
+- A piece may gather a flake of much finer triangles than its own. It leaves a finer wall alone, or
+  ends early, if those triangles would make a gap too wide for it.
 - A note that names a face which doesn't exist is refused. One whose faces all collapsed is kept, with
   a warning. Collapsed faces don't change the exit code, even if nothing is left.
 - `--coarse` changes nothing in the full pieces, notes.json or report.json, and the same input always

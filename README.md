@@ -32,6 +32,9 @@ touches nor crosses itself, and runs the same way round, both as scanned and as 
 and out along bridges, as a wall with a niche does, and a corner that's written twice in a row counts
 once. NOTES.md has the exact rules, and says what becomes of other faces.
 
+A piece crosses no gap wider than about a full piece of its triangles, which is 0.26 m for 1 mm squares
+at the default limit. So it gathers nearby flakes, but a viewer can load one wall without a distant one.
+
 A model of 20 million triangles (1.2 GB) took 24 seconds and 3 GB of memory.
 
 ## Input
@@ -151,6 +154,8 @@ Proved of the coarse copies:
 Only tested:
 - Reading the model and the notes, handing them on, and writing each record as JSON under the right name.
 - That just the repeated corners are dropped, and that a statement with no line ending is refused.
+- That a `\` before another statement, a broken number such as `-1.#IND00`, a `usemtl` name under two
+  `mtllib` or `usemap` names, and a second `--notes` are refused.
 - That the cutting is given a face's own positions, as scanned and as rounded.
 - That a sound face, with bridges or without, gets two triangles fewer than it has corners, which cover
   its rounded outline exactly, and that it isn't reported.
@@ -158,8 +163,8 @@ Only tested:
 - That a face which only touches itself isn't called folded, and that a bow tie is, even on an uneven
   wall.
 - That pieces are compact and well filled, and that none is empty or has a spare vertex.
-- That no piece spans a wide gap, where the parts lie in a row. Where walls face each other, a piece
-  can hold some of both, though they're far apart. REVIEWS.md has that bug.
+- That no piece holds parts that are far apart, whatever their shapes and however they're turned, and
+  that nearby flakes are gathered.
 - That no point of a piece is more than DISTANCE from its copy, and that each triangle of a copy has
   area and faces as the piece does at its corners.
 - That no triangle of a copy lies partly in a note, and that a coarse note loses nothing but `faces`.
@@ -179,6 +184,7 @@ what they say. A border here is the edges that are left once those that run oppo
 
 test/large_wall.py checks the built program's output for a wall of 160,000 faces, by its own arithmetic.
 test/large_face.py does the same for single faces of 300,000 corners.
+test/far_walls.py does it for the pieces of large walls that face each other.
 test/coarse_copies.py does it for the coarse copies of 150 awkward walls, and of a carved one.
 test/joined_walls.py compares joined walls with the same ones unjoined, or exported without repeats.
 slow/coarse_walls.py, which is run by hand, times the copies of walls of 4 million triangles.

@@ -2,9 +2,10 @@
 //
 // A piece grows outward from a seed by distance, and not along edges. Scans are full of holes,
 // loose flakes and seams, and each of those would otherwise end a piece early.
-import ./model { Corner }
-import ./nearest { Item, Place, Tree }
+import ./extent { Extent, Place }
+import ./nearest { Item, Tree }
 import ./piece { Builder, Piece, VertexLimit, all_sources }
+import ./reach { Reach, corners_of }
 import ./surface { Surface, Triangle }
 
 pub fn pieces(surface: Surface, limit: VertexLimit) -> List<Piece> {
@@ -21,7 +22,7 @@ pub fn pieces(surface: Surface, limit: VertexLimit) -> List<Piece> {
       all_sources(grown).count_of(triangle) == copies_in_groups(triangle, all[..done], surface)
     }
 
-    var unplaced = Tree(items)
+    var unplaced = Tree(items, id => Extent.around(corners_of(surface, surface.triangles[id])))
     while unplaced.first() is some(seed) {
       invariant every triangle: Triangle {
         all_sources(grown).count_of(triangle) + copies(triangle, unplaced.left(), surface)
@@ -52,25 +53,9 @@ fn items_by_photograph(surface: Surface) -> List<List<Item>> {
   groups
 }
 
-fn corner_places(surface: Surface, triangle: Triangle) -> [Place; 3] {
-  [a, b, c] = triangle.corners
-  [place(surface, a), place(surface, b), place(surface, c)]
-}
-
-fn place(surface: Surface, corner: Corner) -> Place {
-  [x, y, z] = surface.positions[corner.position]
-  [x, y, z]
-}
-
-// Centers and widths are in thirds of a grid step, which makes a center exact.
 fn center(surface: Surface, triangle: Triangle) -> Place {
-  [a, b, c] = corner_places(surface, triangle)
-  [a[0] + b[0] + c[0], a[1] + b[1] + c[1], a[2] + b[2] + c[2]]
-}
-
-fn width(surface: Surface, triangle: Triangle) -> Int {
-  [a, b, c] = corner_places(surface, triangle)
-  3 * max(nearest.distance(a, b), max(nearest.distance(b, c), nearest.distance(c, a)))
+  [a, b, c] = corners_of(surface, triangle)
+  [(a[0] + b[0] + c[0]) / 3, (a[1] + b[1] + c[1]) / 3, (a[2] + b[2] + c[2]) / 3]
 }
 
 fn grow(surface: Surface, limit: VertexLimit, seed: Item, edit unplaced: Tree) -> Piece {
@@ -81,32 +66,41 @@ fn grow(surface: Surface, limit: VertexLimit, seed: Item, edit unplaced: Tree) -
   }
 
   first = surface.triangles[seed.id]
-  var builder = Builder(limit, first.photograph), radius = 0, total_width = 0.0
-  unplaced.take_nearest(seed.place, (id, distance) => {
+  var builder = Builder(limit, first.photograph), reach = Reach(surface, limit, first, unplaced)
+  var since = unplaced.next_turn(), is_ended = false
+
+  // A triangle that was passed over can come into reach, as where a wall bends back toward the
+  // seed. So each round looks again around what the last one added.
+  while not is_ended {
     invariant every triangle: Triangle {
       builder.piece.sources().count_of(triangle) + copies(triangle, unplaced.left(), surface)
         == copies(triangle, (old unplaced).left(), surface)
     }
 
-    triangle = surface.triangles[id]
-    if is_too_wide(distance - radius, builder.piece, total_width)
-        and not builder.touches(triangle) {
-      return false
-    }
+    round_start = unplaced.next_turn()
+    unplaced.take_nearest(seed.place, (tree, offer) => {
+      invariant every triangle: Triangle {
+        builder.piece.sources().count_of(triangle) + copies(triangle, unplaced.left(), surface)
+          == copies(triangle, (old unplaced).left(), surface)
+      }
 
-    radius = distance
-    total_width += F64(width(surface, triangle))
-    builder.add(triangle)
-  })
+      match offer {
+        :region(region) => if reach.extends_to(tree, region, since) { :accept } else { :pass }
+        :item(id) => {
+          triangle = surface.triangles[id]
+          answer = reach.admit(tree, triangle, builder.touches(triangle))
+          if answer is :pass { return :pass }
+          is_ended = answer is :stop or not builder.add(triangle)
+          if is_ended { :stop } else { :accept }
+        }
+      }
+    })
+
+    if unplaced.next_turn() == round_start { break }
+    since = round_start
+  }
 
   builder.finish()
-}
-
-// A piece may cross a gap as wide as a full piece of its triangles would be. That gathers flakes
-// and scraps, and leaves a distant wall alone. The piece's own size won't do as the measure, since
-// each gap would then allow a wider one.
-fn is_too_wide(gap: Int, piece: Piece, total_width: F64) -> Bool {
-  F64(gap) * F64(piece.triangles.size) > total_width * F64(piece.limit).sqrt()
 }
 
 // Counts the items that stand for this triangle. A face that doubles back can have one twice.

@@ -166,3 +166,27 @@ test "a piece with room to spare leaves nothing near it to a later piece" (seed:
     }
   }
 }
+
+test "a square that faces a row from far away gets a piece of its own" {
+  surface =
+    surface_of(wall(40, 1) + wall(1, 1).replace(" 0 0\n", " 39 0\n").replace(" 0 1\n", " 39 1\n"))
+  expect pieces(surface, 100).map(piece => piece.vertices.size).sorted() == [4, 82]
+}
+
+test "a band that bends back toward its start is one piece" {
+  var text = "vt 0 0\n"
+  for along in 0..=200 {
+    (x, y) = (min(min(along, 200 - along), 70), (along - 70).clamp(0, 60))
+    text.add("v {x} {y} 0\nv {x} {y} 1\n")
+    if along > 0 { text.add("f -4/1 -2/1 -1/1 -3/1\n") }
+  }
+
+  expect pieces(surface_of(text), 402).size == 1
+}
+
+// By its own triangles, the panel could cross a gap of 400.
+test "a coarse panel takes in a fine flake, but no part of a fine wall" {
+  panel = "v 0 0 0\nv 20 0 0\nv 20 0 20\nv 0 0 20\nvt 0 0\nf -4/-1 -3/-1 -2/-1 -1/-1\n"
+  expect pieces(surface_of(panel + wall(1, 1, left: 100)), 400).size == 1
+  expect pieces(surface_of(panel + wall(30, 30, left: 100)), 400)[0].triangles.size == 2
+}

@@ -1,51 +1,69 @@
-// A k-d tree that gives out its points, nearest first, and forgets each one that's taken.
+// A k-d tree that gives out its items, nearest first, and each just once. It remembers when each
+// was taken, so it can also say what's near those that were taken lately.
 part proofs/nearest
 
-pub type Place = [Int; 3]
+import ./extent { Extent, Place }
+
 pub data Item { id: Size, place: Place }
 
 const leaf_size = 16
 
-// A node has the items from `start` up to `end`, which are all in the box from `low` to `high`.
-data Node { low: Place, high: Place, start: Size, end: Size, untaken: Size, halves: (Size, Size)? }
+// A node has the items from `start` up to `end`. Their places are in the box from `low` to `high`,
+// and the whole of each item is in `extent`.
+data Node {
+  low: Place,
+  high: Place,
+  extent: Extent,
+  start: Size,
+  end: Size,
+  untaken: Size,
+  last_turn: Size = 0,
+  halves: (Size, Size)? = none,
+}
 
-pub type Tree { items: List<Item>, is_taken: List<Bool>, nodes: List<Node> }
-  claim @is_taken.size == @items.size
+// The first item is taken on turn 1, the next on turn 2, and so on. One that's left has turn 0.
+pub type Tree { items: List<Item>, turns: List<Size>, nodes: List<Node> }
+  claim @turns.size == @items.size
   claim if @nodes.is_empty() {
     @items.is_empty()
   } else {
     @nodes[0].start == 0
       and @nodes[0].end == @items.size
-      and @nodes[0].untaken == @is_taken.count(is_taken => not is_taken)
+      and @nodes[0].untaken == @turns.count(turn => turn == 0)
   }
   claim every node in 0..@nodes.size { is_divided(@nodes, node) }
 
 // Returns the items that haven't been taken.
-pub spec fn Tree.left(self) -> [Item] { not_taken(@items, @is_taken) }
+pub spec fn Tree.left(self) -> [Item] { not_taken(@items, @turns) }
 
-spec fn not_taken(items: [Item], is_taken: [Bool]) -> [Item] {
-  require items.size == is_taken.size
+spec fn not_taken(items: [Item], turns: [Size]) -> [Item] {
+  require items.size == turns.size
 
   if items.is_empty() { return [] }
   last = items.size - 1
-  not_taken(items[..last], is_taken[..last]) + if is_taken[last] { [] } else { [items[last]] }
+  not_taken(items[..last], turns[..last]) + if turns[last] > 0 { [] } else { [items[last]] }
 }
 
-pub fn Tree.new(take items: List<Item>) -> Tree {
+pub fn Tree.new(take items: List<Item>, extent_of: fn(Size) -> Extent) -> Tree {
   claim is_permutation(result.left(), old items)
 
   count = items.size
   var nodes = List<Node>()
-  if count > 0 { _ = add_node(edit nodes, edit items, 0) }
-  is_taken = List.filled(count, false)
-  proof all_or_none_left(items, is_taken)
-  Tree { items, is_taken, nodes }
+  if count > 0 { _ = add_node(edit nodes, edit items, 0, extent_of) }
+  turns = List.filled(count, Size(0))
+  proof all_or_none_left(items, turns)
+  Tree { items, turns, nodes }
 }
 
 // Adds the nodes for `items`, which begin at slot `start`, and returns the top one.
 //
 // Each level halves the box's longest side, or else the items, so the recursion stays shallow.
-fn add_node(edit nodes: List<Node>, edit items: [Item], start: Size) -> Size {
+fn add_node(
+  edit nodes: List<Node>,
+  edit items: [Item],
+  start: Size,
+  extent_of: fn(Size) -> Extent,
+) -> Size {
   claim is_permutation(items, old items)
   claim result == old nodes.size and result < nodes.size
   claim every node in 0..result { nodes[node] == (old nodes)[node] }
@@ -56,12 +74,25 @@ fn add_node(edit nodes: List<Node>, edit items: [Item], start: Size) -> Size {
 
   (low, high) = bounds(items)
   node = nodes.size
-  nodes.push(Node { low, high, start, end: start + items.size, untaken: items.size, halves: none })
+  nodes.push(Node {
+    low,
+    high,
+    extent: Extent { low, high },
+    start,
+    end: start + items.size,
+    untaken: items.size,
+  })
+
   if items.size > leaf_size {
     middle = divide(edit items, low, high)
-    lower = add_node(edit nodes, edit items[..middle], start)
-    upper = add_node(edit nodes, edit items[middle..], start + middle)
+    lower = add_node(edit nodes, edit items[..middle], start, extent_of)
+    upper = add_node(edit nodes, edit items[middle..], start + middle, extent_of)
     nodes[node].halves = (lower, upper)
+    nodes[node].extent = nodes[lower].extent.union(nodes[upper].extent)
+  } else {
+    for item in items {
+      nodes[node].extent = nodes[node].extent.union(extent_of(item.id))
+    }
   }
 
   node
@@ -104,7 +135,7 @@ fn divide(edit items: [Item], low: Place, high: Place) -> Size {
 pub fn Tree.first(self) -> Item? {
   claim if result is none { @left().is_empty() }
 
-  proof all_or_none_left(@items, @is_taken)
+  proof all_or_none_left(@items, @turns)
   if @nodes.is_empty() or @nodes[0].untaken == 0 { return none }
   var node: Size = 0
   while @nodes[node].halves is some((lower, upper)) {
@@ -112,13 +143,13 @@ pub fn Tree.first(self) -> Item? {
   }
 
   var slot = @nodes[node].start
-  while @is_taken[slot] { slot += 1 }
+  while @turns[slot] > 0 { slot += 1 }
   @items[slot]
 }
 
 // Distance is measured along the axis where it's greatest. What's within a distance is then a
 // square of wall, and squares leave fewer scraps between them than discs do.
-pub fn distance(a: Place, b: Place) -> Int { distance_to_box(a, b, b) }
+fn distance(a: Place, b: Place) -> Int { distance_to_box(a, b, b) }
 
 fn distance_to_box(place: Place, low: Place, high: Place) -> Int {
   var farthest = 0
@@ -137,23 +168,36 @@ fn is_nearer(a: Candidate, b: Candidate) -> Bool {
   a.distance < b.distance or (a.distance == b.distance and a.slot < b.slot)
 }
 
-// Offers each item's id and distance to `accept`, nearest first, and stops at the first refusal.
-// The items that it accepted are taken out.
-pub fn Tree.take_nearest(edit self, from: Place, accept: fn(Size, Int) -> Bool) {
+pub type Offer = item(id: Size) | region(Extent)
+pub type Answer = accept | pass | stop
+
+// Offers the items to `decide`, nearest first, and takes out those that it accepts. Each region is
+// offered before the items in it, so that they can all be passed over at once.
+pub fn Tree.take_nearest(edit self, from: Place, decide: fn(Tree, Offer) -> Answer) {
   if @nodes.is_empty() { return }
   var queue = Heap.of<Candidate>([Candidate { distance: 0, slot: 0, node: 0 }], is_nearer)
   while queue.pop(is_nearer) is some(next) {
     invariant every candidate in queue.items() { @is_valid(candidate) }
     invariant every slot: Size { holders(queue.items(), @nodes, slot) <= 1 }
 
+    offer: Offer = if next.node is some(node) {
+      :region(@nodes[node].extent)
+    } else {
+      :item(@items[next.slot].id)
+    }
+
+    match decide(self, offer) {
+      :accept => {}
+      :pass => continue
+      :stop => return
+    }
+
     if next.node is some(node) {
       @open(node, from, edit queue)
-    } else if accept(@items[next.slot].id, next.distance) {
+    } else {
       prove holders(queue.items(), @nodes, next.slot) == 0
       prove every other in queue.items() { not holds(@nodes, other, next.slot) }
       @remove(next.slot)
-    } else {
-      return
     }
   }
 }
@@ -182,7 +226,7 @@ fn Tree.open(self, at: Size, from: Place, edit queue: Heap<Candidate>) {
           <= holders((old queue).items(), @nodes, other) + Int(node.start <= other < slot)
       }
 
-      if @is_taken[slot] { continue }
+      if @turns[slot] > 0 { continue }
       away = distance(from, @items[slot].place)
       queue.push(Candidate { distance: away, slot, node: none }, is_nearer)
     }
@@ -190,20 +234,84 @@ fn Tree.open(self, at: Size, from: Place, edit queue: Heap<Candidate>) {
 }
 
 fn Tree.remove(edit self, slot: Size) {
-  proved require slot < @items.size and not @is_taken[slot]
-  claim @items == old @items and @is_taken == (old @is_taken).with_item_at(slot, true)
+  proved require slot < @items.size and @turns[slot] == 0
+  claim @items == old @items and @turns == (old @turns).with_item_at(slot, @turns[slot])
   claim is_permutation(@left() + [@items[slot]], (old self).left())
   claim has_same_shape(@nodes, old @nodes)
 
-  proof one_fewer_left(@items, @is_taken, slot)
-  @is_taken[slot] = true
+  turn = @next_turn()
+  proof one_fewer_left(@items, @turns, slot, turn)
+  @turns[slot] = turn
   var node: Size = 0
   loop {
     invariant has_same_shape(@nodes, old @nodes)
     invariant @nodes[0].untaken == (old @nodes)[0].untaken - Int(node > 0)
 
     @nodes[node].untaken -= 1
+    @nodes[node].last_turn = turn
     (lower, upper) = @nodes[node].halves else return
     node = if slot < @nodes[lower].end { lower } else { upper }
   }
+}
+
+pub fn Tree.next_turn(self) -> Size {
+  if @nodes is [top, ..] { top.last_turn + 1 } else { 1 }
+}
+
+// Tries `accept` on each item that was taken on turn `since` or later and is in range of the
+// region, and on some that are a little further. Stops at the first that's accepted.
+pub fn Tree.any_taken_near(
+  self,
+  region: Extent,
+  range: F64,
+  since: Size,
+  accept: fn(Size) -> Bool,
+) -> Bool {
+  require since > 0
+
+  not @nodes.is_empty() and @any_taken_in(0, region, range, since, accept)
+}
+
+fn Tree.any_taken_in(
+  self,
+  at: Size,
+  region: Extent,
+  range: F64,
+  since: Size,
+  accept: fn(Size) -> Bool,
+) -> Bool {
+  node = @nodes[at]
+  if node.last_turn < since or not node.extent.is_near(region, range) { return false }
+  if node.halves is some((lower, upper)) {
+    is_lower_nearer =
+      @nodes[lower].extent.squared_gap(region) <= @nodes[upper].extent.squared_gap(region)
+    halves = if is_lower_nearer { [lower, upper] } else { [upper, lower] }
+    return halves.any(half => @any_taken_in(half, region, range, since, accept))
+  }
+
+  for slot in node.start..node.end {
+    if @turns[slot] >= since and accept(@items[slot].id) { return true }
+  }
+
+  false
+}
+
+// Counts the items that are left within this distance of the place.
+pub fn Tree.count_near(self, place: Place, range: F64) -> Size {
+  var count: Size = 0, waiting: List<Size> = if @nodes.is_empty() { [] } else { [0] }
+  while waiting.pop() is some(at) {
+    node = @nodes[at]
+    if node.untaken == 0 or F64(distance_to_box(place, node.low, node.high)) > range { continue }
+    if F64(max(distance(place, node.low), distance(place, node.high))) <= range {
+      count += node.untaken
+    } else if node.halves is some((lower, upper)) {
+      waiting.extend([lower, upper])
+    } else {
+      for slot in node.start..node.end {
+        count += Int(@turns[slot] == 0 and F64(distance(place, @items[slot].place)) <= range)
+      }
+    }
+  }
+
+  count
 }

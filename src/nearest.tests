@@ -7,26 +7,59 @@ test "items come out nearest first, and each just once" (seed: u32, count: u8, s
     Item { id, place: [rng.below(width) - 9, rng.below(width), rng.below(width) / 4] }
   })
 
-  var tree = Tree(left)
+  var tree = Tree(left, id => Extent.at(left[id].place))
   while tree.first() is some(seed_item) {
     expect left.has(seed_item)
     var wanted = 1 + rng.below(40)
-    tree.take_nearest(seed_item.place, (id, away) => {
+    tree.take_nearest(seed_item.place, (_, offer) => {
+      :item(id) = offer else return :accept
       distances = left.map(item => {
         [0, 1, 2].map(axis => (item.place[axis] - seed_item.place[axis]).abs()).max() else 0
       })
 
       at = left.find_where(item => item.id == id)
         else panic("an item was offered after it was taken")
-      expect away == distances[at] and away == distances.min()
-      if wanted == 0 { return false }
+      expect distances[at] == distances.min()
+      if wanted == 0 { return :stop }
       wanted -= 1
       _ = left.remove(at)
-      true
+      :accept
     })
 
     expect wanted == 0 or left.is_empty()
   }
 
   expect left.is_empty()
+}
+
+test "the tree finds what was taken lately, and counts what's left" (seed: u32, count: u8) {
+  var rng = random.new(seed)
+  items =
+    List.filled_by(count, id => Item { id, place: [rng.below(30), rng.below(30), rng.below(9)] })
+  extents = items.map(item => {
+    Extent.around([item.place, item.place, [item.place[0] + rng.below(9), item.place[1], 0]])
+  })
+
+  var tree = Tree(items, id => extents[id]), taken = List<Size>()
+  tree.take_nearest([0, 0, 0], (_, offer) => {
+    :item(id) = offer else return :accept
+    if rng.below(2) == 0 { return :pass }
+    taken.push(id)
+    :accept
+  })
+
+  expect tree.next_turn() == taken.size + 1
+  place: Place = [rng.below(30), rng.below(30), rng.below(9)]
+  (range, earlier) = (rng.below(20), rng.below(taken.size + 1))
+  for id in 0..items.size {
+    is_found = tree.any_taken_near(Extent.at(place), F64(range), earlier + 1, other => other == id)
+    is_recent = taken[earlier..].has(id)
+    expect is_found == is_recent
+      or (is_recent and not extents[id].is_near(Extent.at(place), F64(range)))
+  }
+
+  expect tree.count_near(place, F64(range)) == items.count(item => {
+    not taken.has(item.id)
+      and [0, 1, 2].all(axis => (item.place[axis] - place[axis]).abs() <= range)
+  })
 }

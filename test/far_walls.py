@@ -47,3 +47,6 @@ def check(name, walls, angle=0):
 
 check("two bands", [(6000, 30, 0, 1), (6000, 30, 1500, 1)])
 check("two walls", [(1030, 520, 0, 1), (1030, 520, 700, 1)])
+check("two turned walls", [(1030, 520, 0, 1), (1030, 520, 330, 1)], angle=0.7)
+check("a coarse wall and a fine one", [(400, 200, 0, 4), (1600, 400, 700, 1)], angle=0.3)
+check("forty strips", [(10000, 1, 330 * number, 1) for number in range(40)], angle=0.5)

@@ -26,7 +26,7 @@ spec fn Tree.is_valid(self, candidate: Candidate) -> Bool {
   if candidate.node is some(node) {
     node < @nodes.size and @nodes[node].end <= @items.size
   } else {
-    @is_taken.get(candidate.slot) == false
+    @turns.get(candidate.slot) == 0
   }
 }
 
@@ -44,23 +44,23 @@ spec fn holders(queue: [Candidate], nodes: [Node], slot: Int) -> Int {
   queue.count(candidate => holds(nodes, candidate, slot))
 }
 
-proof fn all_or_none_left(items: [Item], is_taken: [Bool]) {
-  require items.size == is_taken.size
-  claim if not is_taken.has(true) { not_taken(items, is_taken) == items }
-  claim if not is_taken.has(false) { not_taken(items, is_taken).is_empty() }
+proof fn all_or_none_left(items: [Item], turns: [Size]) {
+  require items.size == turns.size
+  claim if turns.all(turn => turn == 0) { not_taken(items, turns) == items }
+  claim if not turns.has(0) { not_taken(items, turns).is_empty() }
 
   if items.size > 0 {
-    all_or_none_left(items[..items.size - 1], is_taken[..items.size - 1])
+    all_or_none_left(items[..items.size - 1], turns[..items.size - 1])
   }
 }
 
-proof fn one_fewer_left(items: [Item], is_taken: [Bool], slot: Int) {
-  require items.size == is_taken.size, 0 <= slot < items.size, not is_taken[slot]
+proof fn one_fewer_left(items: [Item], turns: [Size], slot: Int, turn: Size) {
+  require items.size == turns.size, 0 <= slot < items.size, turns[slot] == 0, turn > 0
   claim is_permutation(
-    not_taken(items, is_taken.with_item_at(slot, true)) + [items[slot]],
-    not_taken(items, is_taken),
+    not_taken(items, turns.with_item_at(slot, turn)) + [items[slot]],
+    not_taken(items, turns),
   )
 
   last = items.size - 1
-  if slot < last { one_fewer_left(items[..last], is_taken[..last], slot) }
+  if slot < last { one_fewer_left(items[..last], turns[..last], slot, turn) }
 }
