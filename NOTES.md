@@ -1,10 +1,7 @@
 # Notes
 
 ## Open questions
-- Should `--join` close a seam whose two sides only round to the same spot, as 0.5 and 0.500001 do on
-  the default grid? Its ticket asks that corners with the same five numbers share a vertex, but SPEC.md
-  and rule 3 say that a seam is never merged, and the ticket doesn't lift that. So those corners stay
-  apart. The cost is that an export whose repeated `vt` lines differ in a last digit isn't joined there.
+None.
 
 ## Rules that must always hold
 1. No piece has more vertices than the limit.
@@ -55,9 +52,9 @@
 - Without `--join`, a seam is wherever corners name different `vt` lines or photographs, even if the
   numbers are equal. A model that repeats its `vt` lines for every face then gets no shared vertices.
 - With `--join`, a seam is wherever the photographs differ, or the spots have different numbers as
-  scanned. Any other corners of a piece share one vertex if their positions round to the same numbers,
-  whichever lines they name. It counts once toward the limit, and coarse copies are made from the
-  joined pieces. Faces are cut, counted and reported just as without the option.
+  scanned, even if they round alike. Any other corners of a piece share one vertex if their positions
+  round to the same numbers, whichever lines they name. It counts once toward the limit, and coarse
+  copies are made from the joined pieces. Faces are cut, counted and reported just as without the option.
 - A corner is a *repeat* if its position and spot have the same numbers, as scanned, as the corner
   before it, whichever lines it names. So is a last corner that has the first's. The one written first
   is kept, and the face is judged, cut and counted as if its repeats weren't there. If fewer than three
