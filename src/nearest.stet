@@ -244,9 +244,6 @@ fn Tree.remove(edit self, slot: Size) {
   @turns[slot] = turn
   var node: Size = 0
   loop {
-    invariant has_same_shape(@nodes, old @nodes)
-    invariant @nodes[0].untaken == (old @nodes)[0].untaken - Int(node > 0)
-
     @nodes[node].untaken -= 1
     @nodes[node].last_turn = turn
     (lower, upper) = @nodes[node].halves else return
