@@ -1,5 +1,5 @@
 #!/usr/bin/env python3
-"""Checks the coarse copies of awkward walls against rules 10 to 13 of NOTES.md, exactly.
+"""Checks the coarse copies of awkward walls against rules 2 to 4 and 10 to 12 of NOTES.md, exactly.
 
 It judges only the files that were written. The number of walls may be given as an argument.
 """
