@@ -780,6 +780,81 @@ test "a note on a joined wall keeps its border" with scenarios {
   })
 }
 
+test "a note whose faces all collapsed gets a warning, and the run succeeds" with scenarios {
+  with_tool(() => {
+    write_file("wall.obj", "{square}v 0.00004 0 0\nf 1/1 2/2 3/3 4/4\nf 1/1 5/2 4/4\n")
+    write_file(
+      "notes.json",
+      `[{"text": "Offering table", "faces": [1, 2]}, {"text": "Chisel mark", "faces": [2]}]`,
+    )
+    expect run_command("wall.obj out --notes notes.json") == CommandResult {
+      stdout: "2 faces became 2 triangles in 1 piece: 1 collapsed, 0 partly collapsed, 0 folded\n",
+      stderr: "scanpieces: note 2 covers nothing, since all its faces collapsed\n",
+    }
+
+    expect run_command("wall.obj out") == refusal(2, "out already exists, so name a new folder")
+  })
+}
+
+test "a note is refused if any of its faces is missing" with scenarios {
+  with_tool(() => {
+    write_file("notes.json", `[{"text": "Cartouche", "faces": [2, 3]}]`)
+    text = square + lower_half + upper_half
+    expect_refused(text, "--notes notes.json", 1, "notes.json: note 1 names face 3")
+  })
+}
+
+test "a model may mix its line endings, and begin with a byte-order mark" with scenarios {
+  with_tool(() => {
+    text = "\u{feff}v 0 0 0\r\nv 1 0 0\rv 1 1 0 0.8 0.6 0.4\nv 0 1 0\rvt 0\rvt 1 0 0\r\nvt 1 1\n"
+      + "vt 0 1\r# lower half\rf -4/-4 -3/-3 \\\r\n-2/-2\rf 1/1 3/3 4/4\r"
+    expect_unreported(text, "--max-vertices 4", "2 faces became 2 triangles in 1 piece")
+  })
+}
+
+test "a mistake in a continued face is refused with the face's first line" with scenarios {
+  with_tool(() => {
+    text = "{square}vn 0 0 1\nf 1/1/1 2/2/1 3/3/1\nf 1//1 \\\n3//1 4//1\n"
+    expect_refused(text, "", 1, "wall.obj:11: a corner has to name a position and a spot")
+  })
+}
+
+test "both sides of a seam count toward the limit, even if they round alike" with scenarios {
+  with_tool(() => {
+    text = "v 0 0 0\nv 1 0 0\nv 1 1 0\nv 0 1 0\nv 2 0 0\nv 2 1 0\n"
+      + "vt 0 0\nvt 0.5 0\nvt 0.5 1\nvt 0 1\nvt 0.51 0\nvt 1 0\nvt 1 1\nvt 0.51 1\n"
+      + "f 1/1 2/2 3/3 4/4\nf 2/5 5/6 6/7 3/8\n"
+    options = "--spot-grid 0.1 --max-vertices 6"
+    expect_unreported(text, options, "2 faces became 4 triangles in 2 pieces")
+  })
+}
+
+test "a tie rounds up on the last grid that was given, even below zero" with scenarios {
+  with_tool(() => {
+    write_file(
+      "wall.obj",
+      "v 0 0 0\nv 0 5 0\nv -0.5 0 0\nv 0.5 0 0\nv 0.5 5 0\nvt 0 0\n"
+        + "f 1/1 2/1 3/1\nf 1/1 4/1 2/1\nf 4/1 5/1 2/1\n",
+    )
+    expect run_command("wall.obj out --grid 100 --grid 1") == CommandResult {
+      stdout: "3 faces became 2 triangles in 1 piece: 1 collapsed, 0 partly collapsed, 0 folded\n",
+    }
+  })
+}
+
+// A full piece is 10 wide, and the gaps are 8, 8 and 13.
+test "a piece gathers a row of flakes, up to a gap that's too wide" with scenarios {
+  with_tool(() => {
+    var text = "vt 0 0\n"
+    for x in [0, 9, 18, 32] {
+      text.add("v {x} 0 0\nv {x + 1} 0 0\nv {x + 1} 1 0\nv {x} 1 0\nf -4/1 -3/1 -2/1 -1/1\n")
+    }
+
+    expect_unreported(text, "--max-vertices 100", "4 faces became 8 triangles in 2 pieces")
+    expect vertex_counts() == [12, 4]
+  })
+}
+
 test "nothing is ever replaced" with scenarios {
   with_tool(() => {
     expect run_command("wall.obj wall.obj")

@@ -288,3 +288,14 @@ test "a mistake is refused with its line" {
     _ = read_model(header + statement) catch e { expect e.problem == expected }
   }
 }
+
+test "a keyword can be followed at once by a backslash or a comment, but not by a name's #" {
+  face = "f 1/1 2/1 3/1"
+  expect read_model("{header}g#door\nusemtl\\ # east\nwall\n{face}").photographs == ["wall"]
+  expect read_model("{header}usemtl \\\nf#1\n{face}").photographs == ["f#1"]
+  expect read_model("{header}g \\\nf#1\n{face}") fails Invalid { line: 6, problem: :swallows_next }
+  expect read_model("{header}usemtl#1\n{face}") fails Invalid {
+    line: 6,
+    problem: :unknown_statement,
+  }
+}
