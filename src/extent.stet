@@ -1,4 +1,7 @@
-// Boxes in space, and the gaps between them.
+// Boxes in space, and two ways to measure how far away they are.
+//
+// A *gap* is a straight line, so it doesn't depend on how a model is turned. A *cube distance* is
+// taken along the axis where it's greatest, so what's within one is a cube.
 pub type Place = [Int; 3]
 pub data Extent { low: Place, high: Place }
 
@@ -18,7 +21,6 @@ pub fn Extent.union(self, other: Extent) -> Extent {
   both
 }
 
-// The gap is measured in a straight line, so it doesn't depend on how a model is turned.
 pub fn Extent.squared_gap(self, other: Extent) -> F64 {
   var sum = 0.0
   for axis in 0..3 {
@@ -29,6 +31,18 @@ pub fn Extent.squared_gap(self, other: Extent) -> F64 {
   sum
 }
 
-pub fn Extent.is_near(self, other: Extent, range: F64) -> Bool {
+pub fn Extent.has_gap_within(self, other: Extent, range: F64) -> Bool {
   @squared_gap(other) <= range * range
 }
+
+// Measures to the nearest part of the box.
+pub fn Extent.cube_distance(self, place: Place) -> Int {
+  var greatest = 0
+  for axis in 0..3 {
+    greatest = max(greatest, max(@low[axis] - place[axis], place[axis] - @high[axis]))
+  }
+
+  greatest
+}
+
+pub fn cube_distance(a: Place, b: Place) -> Int { Extent.at(a).cube_distance(b) }

@@ -2,18 +2,16 @@
 // was taken, so it can also say what's near those that were taken lately.
 part proofs/nearest
 
-import ./extent { Extent, Place }
+import ./extent { Extent, Place, cube_distance }
 
 pub data Item { id: Size, place: Place }
 
 const leaf_size = 16
 
-// A node has the items from `start` up to `end`. Their places are in the box from `low` to `high`,
-// and the whole of each item is in `extent`.
+// A node has the items from `start` up to `end`.
 data Node {
-  low: Place,
-  high: Place,
-  extent: Extent,
+  places: Extent,  // This is around their places, which decide the order that they're offered in.
+  extent: Extent,  // This is around the whole of each, which decides what it has a gap to.
   start: Size,
   end: Size,
   untaken: Size,
@@ -72,19 +70,12 @@ fn add_node(
     and nodes[result].untaken == items.size
   claim every node in result..nodes.size { is_divided(nodes, node) }
 
-  (low, high) = bounds(items)
+  var places = Extent.at(items[0].place)
+  for item in items { places = places.union(Extent.at(item.place)) }
   node = nodes.size
-  nodes.push(Node {
-    low,
-    high,
-    extent: Extent { low, high },
-    start,
-    end: start + items.size,
-    untaken: items.size,
-  })
-
+  nodes.push(Node { places, extent: places, start, end: start + items.size, untaken: items.size })
   if items.size > leaf_size {
-    middle = divide(edit items, low, high)
+    middle = divide(edit items, places)
     lower = add_node(edit nodes, edit items[..middle], start, extent_of)
     upper = add_node(edit nodes, edit items[middle..], start + middle, extent_of)
     nodes[node].halves = (lower, upper)
@@ -98,22 +89,11 @@ fn add_node(
   node
 }
 
-fn bounds(items: [Item]) -> (Place, Place) {
-  var low = items[0].place, high = items[0].place
-  for item in items {
-    for axis in 0..3 {
-      low[axis] = min(low[axis], item.place[axis])
-      high[axis] = max(high[axis], item.place[axis])
-    }
-  }
-
-  (low, high)
-}
-
 // Moves the items in the lower half of their box to the front, and returns how many they are.
-fn divide(edit items: [Item], low: Place, high: Place) -> Size {
+fn divide(edit items: [Item], places: Extent) -> Size {
   claim is_permutation(items, old items)
 
+  Extent { low, high } = places
   if low == high { return items.size / 2 }
   var longest = 0, lower: Size = 0
   for axis in 1..3 {
@@ -147,19 +127,6 @@ pub fn Tree.first(self) -> Item? {
   @items[slot]
 }
 
-// Distance is measured along the axis where it's greatest. What's within a distance is then a
-// square of wall, and squares leave fewer scraps between them than discs do.
-fn distance(a: Place, b: Place) -> Int { distance_to_box(a, b, b) }
-
-fn distance_to_box(place: Place, low: Place, high: Place) -> Int {
-  var farthest = 0
-  for axis in 0..3 {
-    farthest = max(farthest, max(low[axis] - place[axis], place[axis] - high[axis]))
-  }
-
-  farthest
-}
-
 // Either a node, or the item in a slot.
 data Candidate { distance: Int, slot: Size, node: Size? }
 
@@ -173,6 +140,9 @@ pub type Answer = accept | pass | stop
 
 // Offers the items to `decide`, nearest first, and takes out those that it accepts. Each region is
 // offered before the items in it, so that they can all be passed over at once.
+//
+// Nearest is by cube distance. What's taken is then a square of wall, and squares leave fewer
+// scraps between them than discs do.
 pub fn Tree.take_nearest(edit self, from: Place, decide: fn(Tree, Offer) -> Answer) {
   if @nodes.is_empty() { return }
   var queue = Heap.of<Candidate>([Candidate { distance: 0, slot: 0, node: 0 }], is_nearer)
@@ -216,7 +186,7 @@ fn Tree.open(self, at: Size, from: Place, edit queue: Heap<Candidate>) {
     for half in [lower, upper] {
       inner = @nodes[half]
       if inner.untaken == 0 { continue }
-      away = distance_to_box(from, inner.low, inner.high)
+      away = inner.places.cube_distance(from)
       queue.push(Candidate { distance: away, slot: inner.start, node: half }, is_nearer)
     }
   } else {
@@ -227,7 +197,7 @@ fn Tree.open(self, at: Size, from: Place, edit queue: Heap<Candidate>) {
       }
 
       if @turns[slot] > 0 { continue }
-      away = distance(from, @items[slot].place)
+      away = cube_distance(from, @items[slot].place)
       queue.push(Candidate { distance: away, slot, node: none }, is_nearer)
     }
   }
@@ -255,9 +225,9 @@ pub fn Tree.next_turn(self) -> Size {
   if @nodes is [top, ..] { top.last_turn + 1 } else { 1 }
 }
 
-// Tries `accept` on each item that was taken on turn `since` or later and is in range of the
-// region, and on some that are a little further. Stops at the first that's accepted.
-pub fn Tree.any_taken_near(
+// Tries `accept` on each item that was taken on turn `since` or later and whose gap to the region
+// is in range, and on some that are a little further. Stops at the first that's accepted.
+pub fn Tree.any_taken_in_range(
   self,
   region: Extent,
   range: F64,
@@ -266,10 +236,10 @@ pub fn Tree.any_taken_near(
 ) -> Bool {
   require since > 0
 
-  not @nodes.is_empty() and @any_taken_in(0, region, range, since, accept)
+  not @nodes.is_empty() and @any_taken_under(0, region, range, since, accept)
 }
 
-fn Tree.any_taken_in(
+fn Tree.any_taken_under(
   self,
   at: Size,
   region: Extent,
@@ -278,12 +248,12 @@ fn Tree.any_taken_in(
   accept: fn(Size) -> Bool,
 ) -> Bool {
   node = @nodes[at]
-  if node.last_turn < since or not node.extent.is_near(region, range) { return false }
+  if node.last_turn < since or not node.extent.has_gap_within(region, range) { return false }
   if node.halves is some((lower, upper)) {
     is_lower_nearer =
       @nodes[lower].extent.squared_gap(region) <= @nodes[upper].extent.squared_gap(region)
     halves = if is_lower_nearer { [lower, upper] } else { [upper, lower] }
-    return halves.any(half => @any_taken_in(half, region, range, since, accept))
+    return halves.any(half => @any_taken_under(half, region, range, since, accept))
   }
 
   for slot in node.start..node.end {
@@ -293,19 +263,21 @@ fn Tree.any_taken_in(
   false
 }
 
-// Counts the items that are left within this distance of the place.
-pub fn Tree.count_near(self, place: Place, range: F64) -> Size {
+// Counts the items that are left, and whose places are in the cube.
+pub fn Tree.count_left_in_cube(self, center: Place, width: F64) -> Size {
+  half = width / 2
   var count: Size = 0, waiting: List<Size> = if @nodes.is_empty() { [] } else { [0] }
   while waiting.pop() is some(at) {
     node = @nodes[at]
-    if node.untaken == 0 or F64(distance_to_box(place, node.low, node.high)) > range { continue }
-    if F64(max(distance(place, node.low), distance(place, node.high))) <= range {
+    if node.untaken == 0 or F64(node.places.cube_distance(center)) > half { continue }
+    farthest = max(cube_distance(center, node.places.low), cube_distance(center, node.places.high))
+    if F64(farthest) <= half {
       count += node.untaken
     } else if node.halves is some((lower, upper)) {
       waiting.extend([lower, upper])
     } else {
       for slot in node.start..node.end {
-        count += Int(@turns[slot] == 0 and F64(distance(place, @items[slot].place)) <= range)
+        count += Int(@turns[slot] == 0 and F64(cube_distance(center, @items[slot].place)) <= half)
       }
     }
   }

@@ -52,13 +52,14 @@ test "the tree finds what was taken lately, and counts what's left" (seed: u32, 
   place: Place = [rng.below(30), rng.below(30), rng.below(9)]
   (range, earlier) = (rng.below(20), rng.below(taken.size + 1))
   for id in 0..items.size {
-    is_found = tree.any_taken_near(Extent.at(place), F64(range), earlier + 1, other => other == id)
+    is_found =
+      tree.any_taken_in_range(Extent.at(place), F64(range), earlier + 1, other => other == id)
     is_recent = taken[earlier..].has(id)
     expect is_found == is_recent
-      or (is_recent and not extents[id].is_near(Extent.at(place), F64(range)))
+      or (is_recent and not extents[id].has_gap_within(Extent.at(place), F64(range)))
   }
 
-  expect tree.count_near(place, F64(range)) == items.count(item => {
+  expect tree.count_left_in_cube(place, F64(2 * range)) == items.count(item => {
     not taken.has(item.id)
       and [0, 1, 2].all(axis => (item.place[axis] - place[axis]).abs() <= range)
   })

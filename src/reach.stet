@@ -85,14 +85,14 @@ fn Reach.is_near_any(
   range: F64,
   since: Size,
 ) -> Bool {
-  if not @extent.is_near(around, range) { return false }
-  are_near(@latest, targets, range) or tree.any_taken_near(around, range, since, id => {
+  if not @extent.has_gap_within(around, range) { return false }
+  are_near(@latest, targets, range) or tree.any_taken_in_range(around, range, since, id => {
     are_near(corners_of(@surface, @surface.triangles[id]), targets, slack * range)
   })
 }
 
 fn are_near(corners: [Place; 3], targets: [Extent], range: F64) -> Bool {
-  corners.any(corner => targets.any(target => Extent.at(corner).is_near(target, range)))
+  corners.any(corner => targets.any(target => Extent.at(corner).has_gap_within(target, range)))
 }
 
 // Says whether the piece may take the triangle, and if so counts it in. The piece has to stop if
@@ -106,7 +106,7 @@ pub fn Reach.admit(edit self, tree: Tree, triangle: Triangle, is_touching: Bool)
     while @is_near(tree, corners, narrowing * gap) { gap *= narrowing }
 
     // A flake may be much finer than the piece. A wall may not, since it would soon outweigh it.
-    if not @could_span(gap, tree.count_near(corners[0], gap / 2), width) {
+    if not @could_span(gap, tree.count_left_in_cube(corners[0], gap), width) {
       @ceiling = narrowing * gap
       return :pass
     }
