@@ -67,40 +67,33 @@ fn grow(surface: Surface, limit: VertexLimit, seed: Item, edit unplaced: Tree) -
 
   first = surface.triangles[seed.id]
   var builder = Builder(limit, first.photograph), reach = Reach(surface, limit, first, unplaced)
-  var since = unplaced.next_turn(), is_ended = false
 
   // A triangle that was passed over can come into reach, as where a wall bends back toward the
   // seed. So each round looks again around what the last one added.
-  while not is_ended {
+  loop {
     invariant every triangle: Triangle {
       builder.piece.sources().count_of(triangle) + copies(triangle, unplaced.left(), surface)
         == copies(triangle, (old unplaced).left(), surface)
     }
 
-    round_start = unplaced.next_turn()
-    unplaced.take_nearest(seed.place, (tree, offer) => {
+    outcome = unplaced.take_nearest(seed.place, (tree, offer) => {
       invariant every triangle: Triangle {
         builder.piece.sources().count_of(triangle) + copies(triangle, unplaced.left(), surface)
           == copies(triangle, (old unplaced).left(), surface)
       }
 
       match offer {
-        :region(region) => if reach.extends_to(tree, region, since) { :accept } else { :pass }
+        :region(region) => if reach.extends_to(tree, region) { :accept } else { :pass }
         :item(id) => {
           triangle = surface.triangles[id]
           answer = reach.admit(tree, triangle, builder.touches(triangle))
-          if answer is :pass { return :pass }
-          is_ended = answer is :stop or not builder.add(triangle)
-          if is_ended { :stop } else { :accept }
+          if answer is :accept and not builder.add(triangle) { :stop } else { answer }
         }
       }
     })
 
-    if unplaced.next_turn() == round_start { break }
-    since = round_start
+    if outcome is not :took_some { return builder.finish() }
   }
-
-  builder.finish()
 }
 
 // Counts the items that stand for this triangle. A face that doubles back can have one twice.

@@ -1,5 +1,5 @@
-// A k-d tree that gives out its items, nearest first, and each just once. It remembers when each
-// was taken, so it can also say what's near those that were taken lately.
+// A k-d tree that gives out its items, nearest first, and each just once. It remembers the round
+// in which each was taken, so it can also say what's near those that were taken lately.
 part proofs/nearest
 
 import ./extent { Extent, Place, cube_distance }
@@ -15,31 +15,36 @@ data Node {
   start: Size,
   end: Size,
   untaken: Size,
-  last_turn: Size = 0,
+  last_round: Size = 0,
   halves: (Size, Size)? = none,
 }
 
-// The first item is taken on turn 1, the next on turn 2, and so on. One that's left has turn 0.
-pub type Tree { items: List<Item>, turns: List<Size>, nodes: List<Node> }
-  claim @turns.size == @items.size
+// Each call of `take_nearest` is a round, and they count from 1.
+pub type Tree {
+  items: List<Item>,
+  taken_in: List<Size>,  // This has each item's round, or 0 if it's left.
+  nodes: List<Node>,
+  pub readonly round: Size = 0,  // This is the one that's under way, or else the last.
+}
+  claim @taken_in.size == @items.size
   claim if @nodes.is_empty() {
     @items.is_empty()
   } else {
     @nodes[0].start == 0
       and @nodes[0].end == @items.size
-      and @nodes[0].untaken == @turns.count(turn => turn == 0)
+      and @nodes[0].untaken == @taken_in.count(round => round == 0)
   }
   claim every node in 0..@nodes.size { is_divided(@nodes, node) }
 
 // Returns the items that haven't been taken.
-pub spec fn Tree.left(self) -> [Item] { not_taken(@items, @turns) }
+pub spec fn Tree.left(self) -> [Item] { not_taken(@items, @taken_in) }
 
-spec fn not_taken(items: [Item], turns: [Size]) -> [Item] {
-  require items.size == turns.size
+spec fn not_taken(items: [Item], taken_in: [Size]) -> [Item] {
+  require items.size == taken_in.size
 
   if items.is_empty() { return [] }
   last = items.size - 1
-  not_taken(items[..last], turns[..last]) + if turns[last] > 0 { [] } else { [items[last]] }
+  not_taken(items[..last], taken_in[..last]) + if taken_in[last] > 0 { [] } else { [items[last]] }
 }
 
 pub fn Tree.new(take items: List<Item>, extent_of: fn(Size) -> Extent) -> Tree {
@@ -48,9 +53,9 @@ pub fn Tree.new(take items: List<Item>, extent_of: fn(Size) -> Extent) -> Tree {
   count = items.size
   var nodes = List<Node>()
   if count > 0 { _ = add_node(edit nodes, edit items, 0, extent_of) }
-  turns = List.filled(count, Size(0))
-  proof all_or_none_left(items, turns)
-  Tree { items, turns, nodes }
+  taken_in = List.filled(count, Size(0))
+  proof all_or_none_left(items, taken_in)
+  Tree { items, taken_in, nodes }
 }
 
 // Adds the nodes for `items`, which begin at slot `start`, and returns the top one.
@@ -115,7 +120,7 @@ fn divide(edit items: [Item], places: Extent) -> Size {
 pub fn Tree.first(self) -> Item? {
   claim if result is none { @left().is_empty() }
 
-  proof all_or_none_left(@items, @turns)
+  proof all_or_none_left(@items, @taken_in)
   if @nodes.is_empty() or @nodes[0].untaken == 0 { return none }
   var node: Size = 0
   while @nodes[node].halves is some((lower, upper)) {
@@ -123,7 +128,7 @@ pub fn Tree.first(self) -> Item? {
   }
 
   var slot = @nodes[node].start
-  while @turns[slot] > 0 { slot += 1 }
+  while @taken_in[slot] > 0 { slot += 1 }
   @items[slot]
 }
 
@@ -137,14 +142,16 @@ fn is_nearer(a: Candidate, b: Candidate) -> Bool {
 
 pub type Offer = item(id: Size) | region(Extent)
 pub type Answer = accept | pass | stop
+pub type Outcome = took_some | took_none | stopped
 
 // Offers the items to `decide`, nearest first, and takes out those that it accepts. Each region is
 // offered before the items in it, so that they can all be passed over at once.
 //
 // Nearest is by cube distance. What's taken is then a square of wall, and squares leave fewer
 // scraps between them than discs do.
-pub fn Tree.take_nearest(edit self, from: Place, decide: fn(Tree, Offer) -> Answer) {
-  if @nodes.is_empty() { return }
+pub fn Tree.take_nearest(edit self, from: Place, decide: fn(Tree, Offer) -> Answer) -> Outcome {
+  @round += 1
+  if @nodes.is_empty() { return :took_none }
   var queue = Heap.of<Candidate>([Candidate { distance: 0, slot: 0, node: 0 }], is_nearer)
   while queue.pop(is_nearer) is some(next) {
     invariant every candidate in queue.items() { @is_valid(candidate) }
@@ -159,7 +166,7 @@ pub fn Tree.take_nearest(edit self, from: Place, decide: fn(Tree, Offer) -> Answ
     match decide(self, offer) {
       :accept => {}
       :pass => continue
-      :stop => return
+      :stop => return :stopped
     }
 
     if next.node is some(node) {
@@ -170,6 +177,8 @@ pub fn Tree.take_nearest(edit self, from: Place, decide: fn(Tree, Offer) -> Answ
       @remove(next.slot)
     }
   }
+
+  if @nodes[0].last_round == @round { :took_some } else { :took_none }
 }
 
 fn Tree.open(self, at: Size, from: Place, edit queue: Heap<Candidate>) {
@@ -196,7 +205,7 @@ fn Tree.open(self, at: Size, from: Place, edit queue: Heap<Candidate>) {
           <= holders((old queue).items(), @nodes, other) + Int(node.start <= other < slot)
       }
 
-      if @turns[slot] > 0 { continue }
+      if @taken_in[slot] > 0 { continue }
       away = cube_distance(from, @items[slot].place)
       queue.push(Candidate { distance: away, slot, node: none }, is_nearer)
     }
@@ -204,28 +213,24 @@ fn Tree.open(self, at: Size, from: Place, edit queue: Heap<Candidate>) {
 }
 
 fn Tree.remove(edit self, slot: Size) {
-  proved require slot < @items.size and @turns[slot] == 0
-  claim @items == old @items and @turns == (old @turns).with_item_at(slot, @turns[slot])
+  proved require slot < @items.size and @taken_in[slot] == 0 and @round > 0
+  claim @items == old @items and @round == old @round
+  claim @taken_in == (old @taken_in).with_item_at(slot, @taken_in[slot])
   claim is_permutation(@left() + [@items[slot]], (old self).left())
   claim has_same_shape(@nodes, old @nodes)
 
-  turn = @next_turn()
-  proof one_fewer_left(@items, @turns, slot, turn)
-  @turns[slot] = turn
+  proof one_fewer_left(@items, @taken_in, slot, @round)
+  @taken_in[slot] = @round
   var node: Size = 0
   loop {
     @nodes[node].untaken -= 1
-    @nodes[node].last_turn = turn
+    @nodes[node].last_round = @round
     (lower, upper) = @nodes[node].halves else return
     node = if slot < @nodes[lower].end { lower } else { upper }
   }
 }
 
-pub fn Tree.next_turn(self) -> Size {
-  if @nodes is [top, ..] { top.last_turn + 1 } else { 1 }
-}
-
-// Tries `accept` on each item that was taken on turn `since` or later and whose gap to the region
+// Tries `accept` on each item that was taken in round `since` or later and whose gap to the region
 // is in range, and on some that are a little further. Stops at the first that's accepted.
 pub fn Tree.any_taken_in_range(
   self,
@@ -248,7 +253,7 @@ fn Tree.any_taken_under(
   accept: fn(Size) -> Bool,
 ) -> Bool {
   node = @nodes[at]
-  if node.last_turn < since or not node.extent.has_gap_within(region, range) { return false }
+  if node.last_round < since or not node.extent.has_gap_within(region, range) { return false }
   if node.halves is some((lower, upper)) {
     is_lower_nearer =
       @nodes[lower].extent.squared_gap(region) <= @nodes[upper].extent.squared_gap(region)
@@ -257,7 +262,7 @@ fn Tree.any_taken_under(
   }
 
   for slot in node.start..node.end {
-    if @turns[slot] >= since and accept(@items[slot].id) { return true }
+    if @taken_in[slot] >= since and accept(@items[slot].id) { return true }
   }
 
   false
@@ -277,7 +282,8 @@ pub fn Tree.count_left_in_cube(self, center: Place, width: F64) -> Size {
       waiting.extend([lower, upper])
     } else {
       for slot in node.start..node.end {
-        count += Int(@turns[slot] == 0 and F64(cube_distance(center, @items[slot].place)) <= half)
+        if @taken_in[slot] > 0 { continue }
+        count += Int(F64(cube_distance(center, @items[slot].place)) <= half)
       }
     }
   }

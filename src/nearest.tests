@@ -11,7 +11,7 @@ test "items come out nearest first, and each just once" (seed: u32, count: u8, s
   while tree.first() is some(seed_item) {
     expect left.has(seed_item)
     var wanted = 1 + rng.below(40)
-    tree.take_nearest(seed_item.place, (_, offer) => {
+    outcome = tree.take_nearest(seed_item.place, (_, offer) => {
       :item(id) = offer else return :accept
       distances = left.map(item => {
         [0, 1, 2].map(axis => (item.place[axis] - seed_item.place[axis]).abs()).max() else 0
@@ -27,6 +27,7 @@ test "items come out nearest first, and each just once" (seed: u32, count: u8, s
     })
 
     expect wanted == 0 or left.is_empty()
+    expect outcome == if left.is_empty() { Outcome.took_some } else { :stopped }
   }
 
   expect left.is_empty()
@@ -40,21 +41,27 @@ test "the tree finds what was taken lately, and counts what's left" (seed: u32, 
     Extent.around([item.place, item.place, [item.place[0] + rng.below(9), item.place[1], 0]])
   })
 
-  var tree = Tree(items, id => extents[id]), taken = List<Size>()
-  tree.take_nearest([0, 0, 0], (_, offer) => {
-    :item(id) = offer else return :accept
-    if rng.below(2) == 0 { return :pass }
-    taken.push(id)
-    :accept
-  })
+  var tree = Tree(items, id => extents[id]), taken = List<Size>(), round_starts = List<Size>()
+  for round in 1..=rng.between(1, 6) {
+    round_starts.push(taken.size)
+    outcome = tree.take_nearest([0, 0, 0], (_, offer) => {
+      :item(id) = offer else return :accept
+      if rng.below(4) > 0 { return :pass }
+      taken.push(id)
+      :accept
+    })
 
-  expect tree.next_turn() == taken.size + 1
+    expect outcome
+      == if taken.size > round_starts[round - 1] { Outcome.took_some } else { :took_none }
+    expect tree.round == round
+  }
+
   place: Place = [rng.below(30), rng.below(30), rng.below(9)]
-  (range, earlier) = (rng.below(20), rng.below(taken.size + 1))
+  (range, since) = (rng.below(20), rng.between(1, tree.round + 1))
+  recent = taken[(round_starts.get(since - 1) else taken.size)..]
   for id in 0..items.size {
-    is_found =
-      tree.any_taken_in_range(Extent.at(place), F64(range), earlier + 1, other => other == id)
-    is_recent = taken[earlier..].has(id)
+    is_found = tree.any_taken_in_range(Extent.at(place), F64(range), since, other => other == id)
+    is_recent = recent.has(id)
     expect is_found == is_recent
       or (is_recent and not extents[id].has_gap_within(Extent.at(place), F64(range)))
   }

@@ -19,7 +19,7 @@ const narrowing = 0.8
 pub type Reach {
   surface: read Surface,
   limit: Int,
-  first_turn: Size,  // The piece has what the tree gave out on this turn and later.
+  first_round: Size,  // The piece has what the tree gave out in this round and later.
   count: Size = 0,
   total_width: F64 = 0.0,  // This adds up each triangle's `full_width`.
   extent: Extent,
@@ -32,7 +32,7 @@ pub fn Reach.new(surface: read Surface, limit: Int, seed: Triangle, tree: Tree) 
   from surface
 
   latest = corners_of(surface, seed)
-  Reach { surface, limit, first_turn: tree.next_turn(), extent: Extent.around(latest), latest }
+  Reach { surface, limit, first_round: tree.round + 1, extent: Extent.around(latest), latest }
 }
 
 // Places are in thirds of a grid step, which makes a triangle's center exact.
@@ -65,14 +65,16 @@ fn Reach.could_span(self, gap: F64, more: Size, width: F64) -> Bool {
   gap * F64(@count + more) <= slack * (@total_width + F64(more) * width)
 }
 
-// False if nothing in the region is in range of the triangles that were added since this turn.
-pub fn Reach.extends_to(self, tree: Tree, region: Extent, since: Size) -> Bool {
+// False if nothing in the region is in range of what the piece took in this round or the last. What
+// was in range of its older triangles has been offered already.
+pub fn Reach.extends_to(self, tree: Tree, region: Extent) -> Bool {
+  since = max(@first_round, tree.round - 1)
   @count == 0 or @is_near_any(tree, [region], region, @range(), since)
 }
 
 fn Reach.is_near(self, tree: Tree, corners: [Place; 3], range: F64) -> Bool {
   targets = [Extent.at(corners[0]), Extent.at(corners[1]), Extent.at(corners[2])]
-  @is_near_any(tree, targets, Extent.around(corners), range, @first_turn)
+  @is_near_any(tree, targets, Extent.around(corners), range, @first_round)
 }
 
 // True if a corner of the piece is in range of a target, and false if none is, even with the slack.

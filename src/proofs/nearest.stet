@@ -26,7 +26,7 @@ spec fn Tree.is_valid(self, candidate: Candidate) -> Bool {
   if candidate.node is some(node) {
     node < @nodes.size and @nodes[node].end <= @items.size
   } else {
-    @turns.get(candidate.slot) == 0
+    @taken_in.get(candidate.slot) == 0
   }
 }
 
@@ -44,23 +44,23 @@ spec fn holders(queue: [Candidate], nodes: [Node], slot: Int) -> Int {
   queue.count(candidate => holds(nodes, candidate, slot))
 }
 
-proof fn all_or_none_left(items: [Item], turns: [Size]) {
-  require items.size == turns.size
-  claim if turns.all(turn => turn == 0) { not_taken(items, turns) == items }
-  claim if not turns.has(0) { not_taken(items, turns).is_empty() }
+proof fn all_or_none_left(items: [Item], taken_in: [Size]) {
+  require items.size == taken_in.size
+  claim if taken_in.all(round => round == 0) { not_taken(items, taken_in) == items }
+  claim if not taken_in.has(0) { not_taken(items, taken_in).is_empty() }
 
   if items.size > 0 {
-    all_or_none_left(items[..items.size - 1], turns[..items.size - 1])
+    all_or_none_left(items[..items.size - 1], taken_in[..items.size - 1])
   }
 }
 
-proof fn one_fewer_left(items: [Item], turns: [Size], slot: Int, turn: Size) {
-  require items.size == turns.size, 0 <= slot < items.size, turns[slot] == 0, turn > 0
+proof fn one_fewer_left(items: [Item], taken_in: [Size], slot: Int, round: Size) {
+  require items.size == taken_in.size, 0 <= slot < items.size, taken_in[slot] == 0, round > 0
   claim is_permutation(
-    not_taken(items, turns.with_item_at(slot, turn)) + [items[slot]],
-    not_taken(items, turns),
+    not_taken(items, taken_in.with_item_at(slot, round)) + [items[slot]],
+    not_taken(items, taken_in),
   )
 
   last = items.size - 1
-  if slot < last { one_fewer_left(items[..last], turns[..last], slot, turn) }
+  if slot < last { one_fewer_left(items[..last], taken_in[..last], slot, round) }
 }
