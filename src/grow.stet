@@ -3,9 +3,9 @@
 // A piece grows outward from a seed by distance, and not along edges. Scans are full of holes,
 // loose flakes and seams, and each of those would otherwise end a piece early.
 import ./extent { Extent, Place }
-import ./nearest { Item, Tree }
+import ./nearest { Answer, Item, Tree }
 import ./piece { Builder, Piece, VertexLimit, all_sources }
-import ./reach { Reach, corners_of }
+import ./reach { Reach, Shape, corners_of }
 import ./surface { Surface, Triangle }
 
 pub fn pieces(surface: Surface, limit: VertexLimit) -> List<Piece> {
@@ -66,7 +66,7 @@ fn grow(surface: Surface, limit: VertexLimit, seed: Item, edit unplaced: Tree) -
   }
 
   first = surface.triangles[seed.id]
-  var builder = Builder(limit, first.photograph), reach = Reach(surface, limit, first, unplaced)
+  var builder = Builder(limit, first.photograph), reach = Reach(surface, first, unplaced)
 
   // A triangle that was passed over can come into reach, as where a wall bends back toward the
   // seed. So each round looks again around what the last one added.
@@ -84,15 +84,35 @@ fn grow(surface: Surface, limit: VertexLimit, seed: Item, edit unplaced: Tree) -
 
       match offer {
         :region(region) => if reach.extends_to(tree, region) { :accept } else { :pass }
-        :item(id) => {
-          triangle = surface.triangles[id]
-          answer = reach.admit(tree, triangle, builder.touches(triangle))
-          if answer is :accept and not builder.add(triangle) { :stop } else { answer }
-        }
+        :item(id) => consider(surface, surface.triangles[id], tree, edit builder, edit reach)
       }
     })
 
     if outcome is not :took_some { return builder.finish() }
+  }
+}
+
+// Adds the triangle to the piece, if the rule on gaps allows it and there's room.
+fn consider(
+  surface: Surface,
+  triangle: Triangle,
+  tree: Tree,
+  edit builder: Builder,
+  edit reach: Reach,
+) -> Answer {
+  shape = Shape.of(surface, triangle, builder.piece.limit)
+  match reach.judge(tree, shape, builder.touches(triangle)) {
+    :fits(widest) => {
+      if not builder.add(triangle) { return :stop }
+      reach.add(shape, widest)
+      :accept
+    }
+    :too_far => :pass
+    :fine_wall(gap) => {
+      reach.stay_short_of(gap)
+      :pass
+    }
+    :too_fine => :stop
   }
 }
 
