@@ -62,6 +62,25 @@ pub fn box_around(points: [Flat]) -> (Flat, Flat) {
   (low, high)
 }
 
+// From one point to another.
+pub type Offset = [Int; 3]
+
+pub fn offset(from: Point, to: Point) -> Offset {
+  [to[0] - from[0], to[1] - from[1], to[2] - from[2]]
+}
+
+// Points the way that a triangle faces, and is zero if it has no area.
+pub type Normal = [i128; 3]
+
+pub fn normal(a: Point, b: Point, c: Point) -> Normal {
+  (u, v) = (offset(a, b), offset(a, c))
+  [
+    i128(u[1]) * v[2] - i128(u[2]) * v[1],
+    i128(u[2]) * v[0] - i128(u[0]) * v[2],
+    i128(u[0]) * v[1] - i128(u[1]) * v[0],
+  ]
+}
+
 type Axis = Int where 0 <= it < 3
 
 fn seen_along(axis: Axis, point: Point) -> Flat {

@@ -5,7 +5,7 @@
 import ./extent { Extent, Place }
 import ./nearest { Answer, Item, Tree }
 import ./piece { Builder, Piece, VertexLimit, all_sources }
-import ./reach { Reach, Shape, corners_of }
+import ./reach { Reach, Shape, center_of, corners_of }
 import ./surface { Surface, Triangle }
 
 pub fn pieces(surface: Surface, limit: VertexLimit) -> List<Piece> {
@@ -47,15 +47,10 @@ fn items_by_photograph(surface: Surface) -> List<List<Item>> {
       copies_in_groups(other, groups, surface) == surface.triangles[..id].count_of(other)
     }
 
-    groups[triangle.photograph].push(Item { id, place: center(surface, triangle) })
+    groups[triangle.photograph].push(Item { id, place: center_of(surface, triangle) })
   }
 
   groups
-}
-
-fn center(surface: Surface, triangle: Triangle) -> Place {
-  [a, b, c] = corners_of(surface, triangle)
-  [(a[0] + b[0] + c[0]) / 3, (a[1] + b[1] + c[1]) / 3, (a[2] + b[2] + c[2]) / 3]
 }
 
 fn grow(surface: Surface, limit: VertexLimit, seed: Item, edit unplaced: Tree) -> Piece {

@@ -75,8 +75,7 @@ fn add_node(
     and nodes[result].untaken == items.size
   claim every node in result..nodes.size { is_divided(nodes, node) }
 
-  var places = Extent.at(items[0].place)
-  for item in items { places = places.union(Extent.at(item.place)) }
+  places = around_places(items)
   node = nodes.size
   nodes.push(Node { places, extent: places, start, end: start + items.size, untaken: items.size })
   if items.size > leaf_size {
@@ -86,12 +85,18 @@ fn add_node(
     nodes[node].halves = (lower, upper)
     nodes[node].extent = nodes[lower].extent.union(nodes[upper].extent)
   } else {
-    for item in items {
-      nodes[node].extent = nodes[node].extent.union(extent_of(item.id))
-    }
+    var extent = places
+    for item in items { extent = extent.union(extent_of(item.id)) }
+    nodes[node].extent = extent
   }
 
   node
+}
+
+fn around_places(items: [Item]) -> Extent {
+  var places = Extent.at(items[0].place)
+  for item in items { places = places.union(Extent.at(item.place)) }
+  places
 }
 
 // Moves the items in the lower half of their box to the front, and returns how many they are.

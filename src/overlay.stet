@@ -5,10 +5,10 @@
 // is widest at a corner of the overlap. That's a vertex of the piece, or a point where two edges
 // cross. A photograph may show the same spot in several places, so the overlapping triangles are
 // found by spreading across the piece from a corner of the proposal.
-import ./geometry { Flat, are_opposite, turn }
+import ./geometry { Flat, Normal, are_opposite, offset, turn }
 import ./grid { Point }
 import ./star { Indices, Wedge }
-import ./tolerance { Normal, Tolerance, agree, offset }
+import ./tolerance { Tolerance, agree }
 
 pub type Overlay {
   pub readonly points: List<Point>,
@@ -66,7 +66,7 @@ pub fn Overlay.accepts(edit self, proposed: Indices, tolerance: Tolerance) -> Bo
 }
 
 fn Overlay.normal(self, indices: Indices) -> Normal {
-  tolerance.normal(@points[indices[0]], @points[indices[1]], @points[indices[2]])
+  geometry.normal(@points[indices[0]], @points[indices[1]], @points[indices[2]])
 }
 
 fn Overlay.faces_the_right_way(self, proposed: Indices) -> Bool {

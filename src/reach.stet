@@ -5,6 +5,7 @@
 // since each gap would then allow a wider one. A gap runs from a triangle's corner to the nearest
 // corner in the piece.
 import ./extent { Extent, Place }
+import ./geometry { Normal }
 import ./grid { Point }
 import ./nearest { Tree }
 import ./surface { Surface, Triangle }
@@ -24,9 +25,12 @@ const narrowing = 0.8
 // What the rule needs to know of a triangle.
 pub type Shape { corners: [Place; 3], full_width: F64 }
 
-pub fn Shape.of(surface: Surface, triangle: Triangle, limit: Int) -> Shape {
-  corners = corners_of(surface, triangle)
-  Shape { corners, full_width: full_width(corners, limit) }
+pub inline fn Shape.of(surface: Surface, triangle: Triangle, limit: Int) -> Shape {
+  [a, b, c] = points_of(surface, triangle)
+  Shape {
+    corners: [thirds(a), thirds(b), thirds(c)],
+    full_width: full_width(geometry.normal(a, b, c), limit),
+  }
 }
 
 pub type Verdict =
@@ -140,25 +144,27 @@ fn has_corner_within(corners: [Place; 3], targets: [Extent], range: F64) -> Bool
   corners.any(corner => targets.any(target => Extent.at(corner).has_gap_within(target, range)))
 }
 
-// Places are in thirds of a grid step, which makes a triangle's center exact.
 pub fn corners_of(surface: Surface, triangle: Triangle) -> [Place; 3] {
-  [a, b, c] = triangle.corners
-  [
-    thirds(surface.positions[a.position]),
-    thirds(surface.positions[b.position]),
-    thirds(surface.positions[c.position]),
-  ]
+  [a, b, c] = points_of(surface, triangle)
+  [thirds(a), thirds(b), thirds(c)]
 }
 
+pub fn center_of(surface: Surface, triangle: Triangle) -> Place {
+  [a, b, c] = points_of(surface, triangle)
+  [a[0] + b[0] + c[0], a[1] + b[1] + c[1], a[2] + b[2] + c[2]]
+}
+
+fn points_of(surface: Surface, triangle: Triangle) -> [Point; 3] {
+  [a, b, c] = triangle.corners
+  [surface.positions[a.position], surface.positions[b.position], surface.positions[c.position]]
+}
+
+// Places are in thirds of a grid step, which makes a triangle's center exact.
 fn thirds(point: Point) -> Place { [3 * point[0], 3 * point[1], 3 * point[2]] }
 
-// Returns the width of a square that's filled with such triangles, two for each vertex.
-fn full_width(corners: [Place; 3], limit: Int) -> F64 {
-  [a, b, c] = corners
-  var squared = 0.0
-  for (x, y) in [(0, 1), (1, 2), (2, 0)] {
-    squared += F64(i128(b[x] - a[x]) * (c[y] - a[y]) - i128(b[y] - a[y]) * (c[x] - a[x])).powi(2)
-  }
-
-  (squared.sqrt() * F64(limit)).sqrt()
+// Returns the width of a square that's filled with triangles that have this normal, two for each
+// vertex. A normal is as long as twice the area, and in thirds that's 9 times as much.
+fn full_width(normal: Normal, limit: Int) -> F64 {
+  (x, y, z) = (F64(9 * normal[0]), F64(9 * normal[1]), F64(9 * normal[2]))
+  ((z * z + x * x + y * y).sqrt() * F64(limit)).sqrt()
 }

@@ -2,14 +2,8 @@
 // Both are exact, on any grid. The numbers nearly always fit in an i128, and are big ones
 // otherwise.
 import big { Integer }
-import ./grid { Point, Step }
-
-// From one point to another, in grid steps.
-pub type Offset = [Int; 3]
-
-pub fn offset(from: Point, to: Point) -> Offset {
-  [to[0] - from[0], to[1] - from[1], to[2] - from[2]]
-}
+import ./geometry { Normal, Offset }
+import ./grid { Step }
 
 // A distance of `length / step` grid steps.
 pub type Tolerance { length: Int, step: Int } where length > 0 and step > 0
@@ -102,18 +96,6 @@ fn is_big_gap_within(x: Integer, y: Integer, z: Integer, limit: Integer) -> Bool
   claim result == is_no_longer(x.value(), y.value(), z.value(), limit.value())
 
   x.mul(x).add(y.mul(y)).add(z.mul(z)).compare(limit.mul(limit)) <= 0
-}
-
-// Points the way that a triangle faces, and is zero if it has no area.
-pub type Normal = [i128; 3]
-
-pub fn normal(a: Point, b: Point, c: Point) -> Normal {
-  (u, v) = (offset(a, b), offset(a, c))
-  [
-    i128(u[1]) * v[2] - i128(u[2]) * v[1],
-    i128(u[2]) * v[0] - i128(u[0]) * v[2],
-    i128(u[0]) * v[1] - i128(u[1]) * v[0],
-  ]
 }
 
 // True if the two are less than a right angle apart, and neither is zero.

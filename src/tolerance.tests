@@ -1,3 +1,4 @@
+import ./geometry { normal }
 import ./grid { Length }
 
 // The offset (3, 4, 12) is 13 long. The scales take the numbers past each size that's kept small.
