@@ -14,6 +14,7 @@ import ./model { Model }
 import ./notes { Note }
 import ./obj
 import ./piece { VertexLimit }
+import ./problems
 
 // All the output goes through one save, which makes a whole folder or none, and replaces nothing.
 claim never uses files except [
@@ -60,11 +61,11 @@ fn read_model(file: cli.File) -> Model {
   var reader = obj.Reader.new()
   {
     var input = io.reader(file.path()), lines = streams.LineReader.new(system.no_limit)
-    while lines.next(() => input.next()) { reader.add_line(lines.line_with_ending()) }
+    while lines.next(() => input.next()) { reader.add_lines(lines.line_with_ending()) }
     reader.finish()
   } catch e {
     fail match e {
-      obj.Invalid(invalid) => Failure {
+      problems.Invalid(invalid) => Failure {
         trouble: :invalid_input,
         message: "{file.text()}:{invalid.line}: {invalid.problem.message}",
       }

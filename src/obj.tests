@@ -139,7 +139,7 @@ test "faces are on one photograph just if all their names agree, or else the mod
   }
 }
 
-const statements: List<List<Text>> = [
+const worded_statements: List<List<Text>> = [
   ["v", "1", "2", "3"],
   ["vt", "0.5", "1"],
   ["f", "-1/-1", "1/1", "2/2"],
@@ -154,7 +154,7 @@ test "line endings, comments and continued lines don't change a model" (seed: u3
   var rng = random.new(seed), plain: Text = header, text: Text = header
   var line = 6, face_lines = List<Int>()
   for left in reverse 0..20 {
-    words = statements[if left == 0 { 2 } else { rng.below(statements.size) }]
+    words = worded_statements[if left == 0 { 2 } else { rng.below(worded_statements.size) }]
     plain.add("{words.join(" ")}\n")
     if words[0] == "f" { face_lines.push(line) }
     for word in words {
@@ -248,7 +248,7 @@ fn either_way(index: Int, count: Int, edit rng: random.Rng) -> Int {
 
 test "a photograph's name that isn't UTF-8 is refused, since mending it could join two photographs" {
   var reader = Reader.new()
-  expect reader.add_line(concat(["usemtl wall", [0xe9], "\n"])) fails Invalid {
+  expect reader.add_lines(concat(["usemtl wall", [0xe9], "\n"])) fails Invalid {
     line: 1,
     problem: :bad_photograph,
   }
@@ -256,12 +256,12 @@ test "a photograph's name that isn't UTF-8 is refused, since mending it could jo
 
 test "an `mtllib` or `usemap` name needn't be UTF-8, and is compared by its bytes" {
   var reader = Reader.new()
-  for line in header.lines() { reader.add_line("{line}\n") }
+  for line in header.lines() { reader.add_lines("{line}\n") }
   keyword = each("mtllib", "usemap")
-  reader.add_line(concat([keyword, " wall", [0xe9], "\n"]))
-  reader.add_line("f 1/1 2/1 3/1\n")
-  reader.add_line(concat([keyword, " wall", [0xe8], "\n"]))
-  expect reader.add_line("f 1/1 2/1 3/1\n") fails Invalid { line: 9, problem: :mixed_photographs }
+  reader.add_lines(concat([keyword, " wall", [0xe9], "\n"]))
+  reader.add_lines("f 1/1 2/1 3/1\n")
+  reader.add_lines(concat([keyword, " wall", [0xe8], "\n"]))
+  expect reader.add_lines("f 1/1 2/1 3/1\n") fails Invalid { line: 9, problem: :mixed_photographs }
 }
 
 const mistakes: List<(Text, Problem)> = [

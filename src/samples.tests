@@ -5,7 +5,7 @@ import ./obj
 // The last line needn't be ended here.
 pub fn read_model(text: Str) -> Model {
   var reader = obj.Reader.new()
-  for line in text.lines() { reader.add_line("{line}\n") }
+  for line in text.lines() { reader.add_lines("{line}\n") }
   reader.finish()
 }
 
