@@ -1,11 +1,9 @@
 // Builds a model from the statements of a Wavefront OBJ file.
 import ./grid { Coordinate }
 import ./model { Corner, Face, Model }
+import ./photographs { Photographs }
 import ./problems { Invalid, Problem }
 import ./statements { Splitter, Statement }
-
-// The names in the latest `mtllib` and `usemap`. They're only compared, so they needn't be UTF-8.
-data Source { library: List<u8> = [], map: List<u8> = [] }
 
 pub type Reader { splitter: Splitter, builder: ModelBuilder = ModelBuilder {} }
 
@@ -24,16 +22,11 @@ pub fn Reader.finish(take self) -> Model {
     fail Invalid { line: @splitter.first_line, problem: :no_faces }
   }
 
+  @builder.model.photographs = @builder.photographs.names()
   take @builder.model
 }
 
-type ModelBuilder {
-  model: Model = Model {},
-  photograph_ids: Map<Text, u32> = Map(),
-  photograph: u32? = none,
-  source: Source = Source {},
-  photograph_sources: Map<u32, Source> = Map(),  // Each is from the photograph's first face.
-}
+type ModelBuilder { model: Model = Model {}, photographs: Photographs = Photographs() }
 
 fn ModelBuilder.add(edit self, statement: Statement) {
   rest = statement.rest
@@ -46,11 +39,9 @@ fn ModelBuilder.add(edit self, statement: Statement) {
       @model.spots.push([u, v])
     }
     :face => @add_face(rest, statement.line)
-    :photograph => {
-      @photograph = @photograph_id(rest.trim().utf8() else fail Problem.bad_photograph)
-    }
-    :library => @source.library = rest.trim()
-    :map => @source.map = rest.trim()
+    :photograph => @photographs.choose(rest.trim().utf8() else fail Problem.bad_photograph)
+    :library => @photographs.set_library(rest.trim())
+    :map => @photographs.set_map(rest.trim())
     :dropped | :blank => {}
     :unknown => fail Problem.unknown_statement
   }
@@ -74,14 +65,6 @@ fn read_coordinates(text: [u8], required: Int, kept: Int) -> [Coordinate; 3]? {
   if count >= required { coordinates } else { none }
 }
 
-fn ModelBuilder.photograph_id(edit self, name: Str) -> u32 {
-  if @photograph_ids.get(name) is some(known) { return known }
-  id = to_id(@model.photographs.size)
-  @photograph_ids[name] = id
-  @model.photographs.push(name)
-  id
-}
-
 fn to_id(index: Size) -> u32 { u32.of(index) else fail Problem.too_many }
 
 fn ModelBuilder.add_face(edit self, text: [u8], line: Int) {
@@ -94,11 +77,7 @@ fn ModelBuilder.add_face(edit self, text: [u8], line: Int) {
   // With fewer than three left, the face will collapse, and is reported as it was written.
   @model.corners.extend(if kept.size < 3 { written } else { kept })
   end = @model.corners.size
-  photograph = @photograph else @photograph_id("")
-  if @photograph_sources.get_or_insert_by(photograph, () => @source) != @source {
-    fail Problem.mixed_photographs
-  }
-
+  photograph = to_id(@photographs.place_face())
   @model.faces.push(Face { start, end, photograph, line })
 }
 
