@@ -90,18 +90,18 @@ pub spec fn has_edge(triangles: [Triangle], from: Corner, to: Corner) -> Bool {
   }
 }
 
-// True if `coarse` has each of `full`'s corners that's at a pinned point, and each edge between
+// True if `coarse` has each of `full`'s corners that's at a shared point, and each edge between
 // two.
-pub spec fn has_pinned(
+pub spec fn has_shared(
   full: [Triangle],
   coarse: [Triangle],
   positions: [Point],
-  pinned: Set<Point>,
+  shared_points: Set<Point>,
 ) -> Bool {
   every from: Corner {
-    if positions.get(from.position) is some(start) and pinned.has(start) {
+    if positions.get(from.position) is some(start) and shared_points.has(start) {
       (not has_corner(full, from) or has_corner(coarse, from)) and every to: Corner {
-        if positions.get(to.position) is some(end) and pinned.has(end) {
+        if positions.get(to.position) is some(end) and shared_points.has(end) {
           not has_edge(full, from, to) or has_edge(coarse, from, to)
         }
       }
@@ -109,13 +109,13 @@ pub spec fn has_pinned(
   }
 }
 
-pub fn keeps_pinned(
+pub fn keeps_shared(
   full: [Triangle],
   coarse: [Triangle],
   positions: [Point],
-  pinned: Set<Point>,
+  shared_points: Set<Point>,
 ) -> Bool {
-  claim if result { has_pinned(full, coarse, positions, pinned) }
+  claim if result { has_shared(full, coarse, positions, shared_points) }
 
   var corners = Set<Corner>(), edges = Set<Edge>()
   for triangle in coarse {
@@ -130,8 +130,9 @@ pub fn keeps_pinned(
   full.all(triangle => {
     [a, b, c] = triangle.corners
     [(a, b), (b, c), (c, a)].all(((from, to)) => {
-      not pinned.has(positions[from.position])
-        or (corners.has(from) and (not pinned.has(positions[to.position]) or edges.has((from, to))))
+      not shared_points.has(positions[from.position])
+        or (corners.has(from)
+          and (not shared_points.has(positions[to.position]) or edges.has((from, to))))
     })
   })
 }

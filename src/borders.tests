@@ -19,11 +19,11 @@ test "a border is the same only if nothing is lost, doubled, turned over or merg
   expect not are_same(fan(), triangles([[1, 2, 3], [3, 14, 1]]))
 }
 
-test "a pinned corner has to stay, and so does an edge between two" {
+test "a shared corner has to stay, and so does an edge between two" {
   positions = List<Point>.filled_by(5, at => [at, 0, 0])
   (one_way, other_way) = (triangles([[1, 2, 3], [3, 4, 1]]), triangles([[2, 3, 4], [4, 1, 2]]))
-  expect keeps_pinned(fan(), one_way, positions, Set.of(positions[1..]))
-  expect not keeps_pinned(fan(), one_way, positions, Set.of(positions[..1]))
-  expect keeps_pinned(one_way, other_way, positions, Set.of(positions[..3]))
-  expect not keeps_pinned(one_way, other_way, positions, Set.of(positions[..4]))
+  expect keeps_shared(fan(), one_way, positions, Set.of(positions[1..]))
+  expect not keeps_shared(fan(), one_way, positions, Set.of(positions[..1]))
+  expect keeps_shared(one_way, other_way, positions, Set.of(positions[..3]))
+  expect not keeps_shared(one_way, other_way, positions, Set.of(positions[..4]))
 }

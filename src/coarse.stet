@@ -38,7 +38,7 @@ pub spec fn is_copy(thinned: Piece, pieces: [Piece], number: Int, positions: [Po
     and is_made_from(thinned, piece)
     and have_same_border(piece.sources(), thinned.sources())
     and every other_number, other in pieces {
-      other_number == number or keeps_shared(thinned, piece, other, positions)
+      other_number == number or still_meets(thinned, piece, other, positions)
     }
 }
 
@@ -48,7 +48,7 @@ spec fn is_made_from(thinned: Piece, piece: Piece) -> Bool {
   }
 }
 
-spec fn keeps_shared(thinned: Piece, piece: Piece, other: Piece, positions: [Point]) -> Bool {
+spec fn still_meets(thinned: Piece, piece: Piece, other: Piece, positions: [Point]) -> Bool {
   every from: Corner {
     if positions.get(from.position) is some(start) and is_at(start, other, positions) {
       (not has_corner(piece.sources(), from) or has_corner(thinned.sources(), from))
@@ -80,7 +80,7 @@ fn check(
   full = piece.triangles.map(triangle => triangle.source)
   coarse = thinned.triangles.map(triangle => triangle.source)
   if not borders.are_same(full, coarse) { panic("a copy has its piece's border") }
-  if not borders.keeps_pinned(full, coarse, positions, shared_points) {
+  if not borders.keeps_shared(full, coarse, positions, shared_points) {
     panic("a copy keeps what another piece shares")
   }
 

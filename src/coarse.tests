@@ -65,8 +65,8 @@ test "a copy doesn't make an edge that a folded flap already has" {
 
 test "a note on one tiny face keeps its triangles" {
   converted = convert(wall(9, 9), attached: notes.read(`[{"faces":[41,41]}]`))
-  briefs = try converted.coarse_notes
-  expect briefs[0].triangles.map(((_, at)) => converted.copies[0].triangles[at].source)
+  coarse_notes = try converted.coarse_notes
+  expect coarse_notes[0].triangles.map(((_, at)) => converted.copies[0].triangles[at].source)
     == converted.notes[0].triangles.map(((_, at)) => converted.pieces[0].triangles[at].source)
   expect converted.copies[0].vertices.size == 36 + 4
 }

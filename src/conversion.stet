@@ -6,7 +6,7 @@ import ./grid { Point }
 import ./grow
 import ./join
 import ./model { Model }
-import ./notes { Brief, Note, Remapped }
+import ./notes { CoarseNote, Note, Remapped }
 import ./piece { Piece, all_sources }
 import ./report { Report }
 import ./surface { Surface, Triangle, split_face, triangles_of }
@@ -19,7 +19,7 @@ pub type Conversion {
   pub readonly copies: List<Piece>,  // This is empty without `--coarse`.
   pub readonly manifest: Manifest,
   pub readonly notes: List<Remapped>,
-  pub readonly coarse_notes: List<Brief>?,
+  pub readonly coarse_notes: List<CoarseNote>?,
   pub readonly report: Report,
 }
 
@@ -77,9 +77,9 @@ pub fn Conversion.of(take model: Model, attached: [Note], settings: Settings) ->
   }
 
   claim (result.coarse_notes is none) == (settings.coarse is none)
-  claim if result.coarse_notes is some(briefs) {
-    briefs.size == attached.size and every at, brief in briefs {
-      notes.agrees_with(brief, result.notes[at], result.pieces, result.copies)
+  claim if result.coarse_notes is some(listed) {
+    listed.size == attached.size and every at, coarse_note in listed {
+      notes.agrees_with(coarse_note, result.notes[at], result.pieces, result.copies)
     }
   }
 
@@ -95,7 +95,8 @@ pub fn Conversion.of(take model: Model, attached: [Note], settings: Settings) ->
   }
 
   remapped = notes.remap(attached, pieces)
-  coarse_notes = settings.coarse.map(_ => notes.remap_briefly(attached, remapped, pieces, copies))
+  coarse_notes =
+    settings.coarse.map(_ => notes.remap_onto_copies(attached, remapped, pieces, copies))
   findings = Report.of(rounded)
   manifest = Manifest.of(rounded, pieces, copies, settings)
   prove every face: u32 {

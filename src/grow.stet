@@ -19,14 +19,14 @@ pub fn pieces(surface: Surface, limit: VertexLimit) -> List<Piece> {
   var grown = List<Piece>()
   for done, items in take groups {
     invariant every triangle: Triangle {
-      all_sources(grown).count_of(triangle) == copies_in_groups(triangle, all[..done], surface)
+      all_sources(grown).count_of(triangle) == times_in_groups(triangle, all[..done], surface)
     }
 
     var unplaced = Tree(items, id => Extent.around(corners_of(surface, surface.triangles[id])))
     while unplaced.first() is some(seed) {
       invariant every triangle: Triangle {
-        all_sources(grown).count_of(triangle) + copies(triangle, unplaced.left(), surface)
-          == copies_in_groups(triangle, all[..done + 1], surface)
+        all_sources(grown).count_of(triangle) + times_in(triangle, unplaced.left(), surface)
+          == times_in_groups(triangle, all[..done + 1], surface)
       }
 
       grown.push(grow(surface, limit, seed, edit unplaced))
@@ -38,13 +38,13 @@ pub fn pieces(surface: Surface, limit: VertexLimit) -> List<Piece> {
 
 fn items_by_photograph(surface: Surface) -> List<List<Item>> {
   claim every triangle: Triangle {
-    copies_in_groups(triangle, result, surface) == surface.triangles.count_of(triangle)
+    times_in_groups(triangle, result, surface) == surface.triangles.count_of(triangle)
   }
 
   var groups = List.filled(surface.photographs.size, List<Item>())
   for id, triangle in surface.triangles {
     invariant every other: Triangle {
-      copies_in_groups(other, groups, surface) == surface.triangles[..id].count_of(other)
+      times_in_groups(other, groups, surface) == surface.triangles[..id].count_of(other)
     }
 
     groups[triangle.photograph].push(Item { id, place: center_of(surface, triangle) })
@@ -56,8 +56,8 @@ fn items_by_photograph(surface: Surface) -> List<List<Item>> {
 fn grow(surface: Surface, limit: VertexLimit, seed: Item, edit unplaced: Tree) -> Piece {
   claim result.limit == limit
   claim every triangle: Triangle {
-    result.sources().count_of(triangle) + copies(triangle, unplaced.left(), surface)
-      == copies(triangle, (old unplaced).left(), surface)
+    result.sources().count_of(triangle) + times_in(triangle, unplaced.left(), surface)
+      == times_in(triangle, (old unplaced).left(), surface)
   }
 
   first = surface.triangles[seed.id]
@@ -67,14 +67,14 @@ fn grow(surface: Surface, limit: VertexLimit, seed: Item, edit unplaced: Tree) -
   // seed. So each round looks again around what the last one added.
   loop {
     invariant every triangle: Triangle {
-      builder.piece.sources().count_of(triangle) + copies(triangle, unplaced.left(), surface)
-        == copies(triangle, (old unplaced).left(), surface)
+      builder.piece.sources().count_of(triangle) + times_in(triangle, unplaced.left(), surface)
+        == times_in(triangle, (old unplaced).left(), surface)
     }
 
     outcome = unplaced.take_nearest(seed.place, (tree, offer) => {
       invariant every triangle: Triangle {
-        builder.piece.sources().count_of(triangle) + copies(triangle, unplaced.left(), surface)
-          == copies(triangle, (old unplaced).left(), surface)
+        builder.piece.sources().count_of(triangle) + times_in(triangle, unplaced.left(), surface)
+          == times_in(triangle, (old unplaced).left(), surface)
       }
 
       match offer {
@@ -112,10 +112,10 @@ fn consider(
 }
 
 // Counts the items that stand for this triangle. A face that doubles back can have one twice.
-spec fn copies(triangle: Triangle, items: [Item], surface: Surface) -> Int {
+spec fn times_in(triangle: Triangle, items: [Item], surface: Surface) -> Int {
   items.count(item => surface.triangles.get(item.id) == triangle)
 }
 
-spec fn copies_in_groups(triangle: Triangle, groups: [List<Item>], surface: Surface) -> Int {
-  groups.sum(items => copies(triangle, items, surface))
+spec fn times_in_groups(triangle: Triangle, groups: [List<Item>], surface: Surface) -> Int {
+  groups.sum(items => times_in(triangle, items, surface))
 }

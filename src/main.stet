@@ -144,8 +144,8 @@ fn save(out: cli.File, converted: Conversion) {
     add_file(edit tree, "manifest.json", json.encode(converted.manifest))
     add_file(edit tree, "notes.json", json.encode(converted.notes))
     add_file(edit tree, "report.json", json.encode(converted.report))
-    if converted.coarse_notes is some(briefs) {
-      add_file(edit tree, "coarse-notes.json", json.encode(briefs))
+    if converted.coarse_notes is some(coarse_notes) {
+      add_file(edit tree, "coarse-notes.json", json.encode(coarse_notes))
     }
   }) catch e {
     fail Failure { trouble: :not_saved, message: "couldn't save {out.text()}: {e}" }

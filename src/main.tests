@@ -603,7 +603,7 @@ test "a copy keeps its seams, and what it shares with another piece" with scenar
   })
 }
 
-data WrittenBrief is json.Json { triangles: List<(Size, Size)> }
+data WrittenNote is json.Json { triangles: List<(Size, Size)> }
 
 test "notes that overlap keep their borders" with scenarios {
   with_tool(() => {
@@ -613,9 +613,9 @@ test "notes that overlap keep their borders" with scenarios {
         + ` {"text": "Flood damage", "faces": [1, 2, 3, 4, 5, 6, 7, 8]}]`,
     )
     expect_coarse(whole_wall(4), "--coarse 0.01 --notes notes.json", one_piece_of_32, "24 of 32")
-    briefs = json.decode<List<WrittenBrief>>(read_file("out/coarse-notes.json") else "")
-    expect briefs.map(brief => brief.triangles.size) == [12, 12]
-    expect briefs[0].triangles.count(location => briefs[1].triangles.has(location)) == 6
+    coarse_notes = json.decode<List<WrittenNote>>(read_file("out/coarse-notes.json") else "")
+    expect coarse_notes.map(note => note.triangles.size) == [12, 12]
+    expect coarse_notes[0].triangles.count(location => coarse_notes[1].triangles.has(location)) == 6
 
     expect run_command("wall.obj plain --notes notes.json").exit_code == 0
     for name in ["piece-00000.json", "notes.json", "report.json"] {
@@ -775,8 +775,8 @@ test "a note on a joined wall keeps its border" with scenarios {
     write_file("notes.json", `[{"text": "cartouche", "faces": [6, 7, 10, 11]}]`)
     options = "--join --coarse 0.001 --notes notes.json"
     expect_coarse(repeating_rows([0, 1, 2, 3]), options, one_piece_of_32, "30 of 32")
-    briefs = json.decode<List<WrittenBrief>>(read_file("out/coarse-notes.json") else "")
-    expect briefs.map(brief => brief.triangles.size) == [6]
+    coarse_notes = json.decode<List<WrittenNote>>(read_file("out/coarse-notes.json") else "")
+    expect coarse_notes.map(note => note.triangles.size) == [6]
   })
 }
 

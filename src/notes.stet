@@ -82,24 +82,24 @@ pub fn remap(notes: [Note], pieces: [Piece]) -> List<Remapped> {
 }
 
 // A note without its `faces`, which would be most of a viewer's first download.
-pub data Brief is Json { note: RawJson, triangles: List<Location> }
+pub data CoarseNote is Json { note: RawJson, triangles: List<Location> }
 
 // Each triangle of a coarse copy is marked with a face that has the same notes as all that it
 // covers, so notes move onto copies just as they do onto pieces.
-pub fn remap_briefly(
+pub fn remap_onto_copies(
   notes: [Note],
   full: [Remapped],
   pieces: [Piece],
   copies: [Piece],
-) -> List<Brief> {
+) -> List<CoarseNote> {
   claim result.size == notes.size
-  claim every at, brief in result {
-    full.get(at) is some(whole) and agrees_with(brief, whole, pieces, copies)
+  claim every at, coarse_note in result {
+    full.get(at) is some(whole) and agrees_with(coarse_note, whole, pieces, copies)
   }
 
-  coarse = remap(notes, copies)
+  on_copies = remap(notes, copies)
   List.filled_by(notes.size, at => {
-    triangles = coarse[at].triangles
+    triangles = on_copies[at].triangles
     if not borders.are_same(
       triangles_at(full[at].triangles, pieces),
       triangles_at(triangles, copies),
@@ -107,19 +107,25 @@ pub fn remap_briefly(
       panic("a note has the same border in the copies")
     }
 
-    Brief { note: members.without(full[at].note, "faces"), triangles }
+    CoarseNote { note: members.without(full[at].note, "faces"), triangles }
   })
 }
 
-// True if the brief lists triangles of the copies in order, which have the full note's border.
-pub spec fn agrees_with(brief: Brief, full: Remapped, pieces: [Piece], copies: [Piece]) -> Bool {
+// True if the coarse note lists triangles of the copies in order, which have the full note's
+// border.
+pub spec fn agrees_with(
+  coarse_note: CoarseNote,
+  full: Remapped,
+  pieces: [Piece],
+  copies: [Piece],
+) -> Bool {
   opaque
-  ascends(brief.triangles)
-    and are_in(brief.triangles, copies)
+  ascends(coarse_note.triangles)
+    and are_in(coarse_note.triangles, copies)
     and are_in(full.triangles, pieces)
     and borders.have_same_border(
       full.triangles.map(location => pieces[location.0].triangles[location.1].source),
-      brief.triangles.map(location => copies[location.0].triangles[location.1].source),
+      coarse_note.triangles.map(location => copies[location.0].triangles[location.1].source),
     )
 }
 
