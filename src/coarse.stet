@@ -5,14 +5,45 @@ import ./borders { has_corner, has_edge, have_same_border }
 import ./geometry { Flat }
 import ./grid { Point }
 import ./model { Corner }
-import ./notes { Note }
+import ./notes { CoarseNote, Note, Remapped }
 import ./overlay { Overlay }
 import ./piece { Builder, Piece }
 import ./surface { Surface, Triangle }
 import ./thinning
 import ./tolerance { Tolerance }
 
-pub fn copies(
+// All that `--coarse` adds. Each list is in the order of the full one.
+pub data Copies { pieces: List<Piece>, notes: List<CoarseNote> }
+
+pub fn Copies.of(
+  surface: Surface,
+  pieces: [Piece],
+  attached: [Note],
+  remapped: [Remapped],
+  tolerance: Tolerance,
+) -> Copies {
+  claim result.pieces.size == pieces.size and result.notes.size == attached.size
+  claim result.stand_for(pieces, remapped, surface.positions)
+
+  copies = copy_pieces(surface, pieces, attached, tolerance)
+  Copies { notes: notes.remap_onto_copies(attached, remapped, pieces, copies), pieces: copies }
+}
+
+// True if each copy can be shown in place of its piece, and each coarse note in place of the full
+// one.
+pub spec fn Copies.stand_for(
+  self,
+  pieces: [Piece],
+  remapped: [Remapped],
+  positions: [Point],
+) -> Bool {
+  (every number, thinned in @pieces { is_copy(thinned, pieces, number, positions) })
+    and every at, coarse_note in @notes {
+      remapped.get(at) is some(full) and notes.agrees_with(coarse_note, full, pieces, @pieces)
+    }
+}
+
+fn copy_pieces(
   surface: Surface,
   pieces: [Piece],
   attached: [Note],
@@ -32,7 +63,7 @@ pub fn copies(
 
 // True if the copy is made of its piece's vertices, has the same outline, holes and seams, and
 // keeps whatever another piece shares. So no crack opens, whichever pieces are shown coarse.
-pub spec fn is_copy(thinned: Piece, pieces: [Piece], number: Int, positions: [Point]) -> Bool {
+spec fn is_copy(thinned: Piece, pieces: [Piece], number: Int, positions: [Point]) -> Bool {
   opaque
   pieces.get(number) is some(piece)
     and is_made_from(thinned, piece)

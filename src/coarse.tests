@@ -14,6 +14,8 @@ fn convert(
   Conversion.of(read_model(text), attached, settings)
 }
 
+fn copies_in(converted: Conversion) -> Copies { converted.copies else panic("they were asked for") }
+
 fn edges(piece: Piece) -> Set<(u32, u32)> {
   Set.of(piece.triangles.flat_map(triangle => {
     [a, b, c] = triangle.source.corners
@@ -31,7 +33,7 @@ test "a flat wall keeps just its outlines, whatever its holes and pieces" (seed:
   lines = wall(rng.between(1, 12), rng.between(1, 12))
   text = lines.lines().filter(line => line[0] != 'f' or rng.below(20) > 0).join("\n")
   converted = convert("{text}\nf 1/1 1/1 1/1", max_vertices: rng.between(3, 200))
-  for number, thinned in converted.copies {
+  for number, thinned in copies_in(converted).pieces {
     expect outline(thinned) == outline(converted.pieces[number])
     expect thinned.vertices.size == Set.of(outline(thinned).map(edge => edge.0)).size
   }
@@ -49,24 +51,26 @@ fn diamond(radius: Str, peak: Str = "0") -> Text {
 
 test "the distance is exact on the largest wall and the finest grid" {
   (peak, triangles) = each(("0", 2), ("1e-8", 2), ("2e-8", 4))
-  expect convert(diamond("4e9", peak), step: 0.00000001).copies[0].triangles.size == triangles
+  expect copies_in(convert(diamond("4e9", peak), step: 0.00000001)).pieces[0].triangles.size
+    == triangles
 }
 
 test "a vertex stays if another piece or flake touches it, from whichever line" {
   (material, position) = (each("", "usemtl fin\n"), each(1, 6))
   flake = "v 0 0 0\nv 0 0 1\nv 1 0 1\n{material}f {position}/2 7/3 8/4"
-  expect convert(diamond("1") + flake).copies[0].vertices.any(corner => corner.position == 0)
+  expect copies_in(convert(diamond("1") + flake)).pieces[0].vertices
+    .any(corner => corner.position == 0)
 }
 
 test "a copy doesn't make an edge that a folded flap already has" {
   flaps = "v 0 9 9\nvt 0 9\nf 2/2 6/6 4/4\nv 9 0 9\nvt 9 0\nf 3/3 7/7 5/5"
-  expect convert(diamond("1") + flaps).copies[0].triangles.size == 6
+  expect copies_in(convert(diamond("1") + flaps)).pieces[0].triangles.size == 6
 }
 
 test "a note on one tiny face keeps its triangles" {
   converted = convert(wall(9, 9), attached: notes.read(`[{"faces":[41,41]}]`))
-  coarse_notes = try converted.coarse_notes
-  expect coarse_notes[0].triangles.map(((_, at)) => converted.copies[0].triangles[at].source)
+  copies = copies_in(converted)
+  expect copies.notes[0].triangles.map(((_, at)) => copies.pieces[0].triangles[at].source)
     == converted.notes[0].triangles.map(((_, at)) => converted.pieces[0].triangles[at].source)
-  expect converted.copies[0].vertices.size == 36 + 4
+  expect copies.pieces[0].vertices.size == 36 + 4
 }

@@ -1,12 +1,12 @@
 // The whole conversion, from a model and its notes to the records that are saved. The claims here
 // join those of the stages, so that the rules hold from one end to the other.
-import ./coarse
+import ./coarse { Copies }
 import ./documents { Manifest, PieceFile, Settings }
 import ./grid { Point }
 import ./grow
 import ./join
 import ./model { Model }
-import ./notes { CoarseNote, Note, Remapped }
+import ./notes { Note, Remapped }
 import ./piece { Piece, all_sources }
 import ./report { Report }
 import ./surface { Surface, Triangle, split_face, triangles_of }
@@ -16,10 +16,9 @@ import ./triangulate { Split }
 pub type Conversion {
   pub readonly surface: Surface,
   pub readonly pieces: List<Piece>,
-  pub readonly copies: List<Piece>,  // This is empty without `--coarse`.
   pub readonly manifest: Manifest,
   pub readonly notes: List<Remapped>,
-  pub readonly coarse_notes: List<CoarseNote>?,
+  pub readonly copies: Copies?,
   pub readonly report: Report,
 }
 
@@ -70,17 +69,14 @@ pub fn Conversion.of(take model: Model, attached: [Note], settings: Settings) ->
   claim every at, note in attached { notes.is_remapped(result.notes[at], note, result.pieces) }
 
   // There are coarse copies just if they were asked for.
-  claim result.copies.size == if settings.coarse is none { 0 } else { result.pieces.size }
-  claim every number, thinned in result.copies {
-    coarse.is_copy(thinned, result.pieces, number, result.surface.positions)
-      and documents.lists_copy(result.manifest.pieces[number], thinned, number)
-  }
-
-  claim (result.coarse_notes is none) == (settings.coarse is none)
-  claim if result.coarse_notes is some(listed) {
-    listed.size == attached.size and every at, coarse_note in listed {
-      notes.agrees_with(coarse_note, result.notes[at], result.pieces, result.copies)
-    }
+  claim (result.copies is none) == (settings.coarse is none)
+  claim if result.copies is some(copies) {
+    copies.pieces.size == result.pieces.size
+      and copies.notes.size == attached.size
+      and copies.stand_for(result.pieces, result.notes, result.surface.positions)
+      and every number, thinned in copies.pieces {
+        documents.lists_copy(result.manifest.pieces[number], thinned, number)
+      }
   }
 
   var rounded = Surface.of(model, settings.grid, settings.spot_grid)
@@ -88,15 +84,11 @@ pub fn Conversion.of(take model: Model, attached: [Note], settings: Settings) ->
   if settings.is_joined() { join.corners(edit rounded, model.spots) }
   drop(model)  // The pieces need its memory.
   pieces = grow.pieces(rounded, settings.max_vertices)
-  copies: List<Piece> = if settings.coarse is some(distance) {
-    coarse.copies(rounded, pieces, attached, Tolerance(distance, settings.grid))
-  } else {
-    []
-  }
-
   remapped = notes.remap(attached, pieces)
-  coarse_notes =
-    settings.coarse.map(_ => notes.remap_onto_copies(attached, remapped, pieces, copies))
+  copies = settings.coarse.map(distance => {
+    Copies.of(rounded, pieces, attached, remapped, Tolerance(distance, settings.grid))
+  })
+
   findings = Report.of(rounded)
   manifest = Manifest.of(rounded, pieces, copies, settings)
   prove every face: u32 {
@@ -124,15 +116,7 @@ pub fn Conversion.of(take model: Model, attached: [Note], settings: Settings) ->
     )
   }
 
-  Conversion {
-    surface: rounded,
-    pieces,
-    copies,
-    manifest,
-    notes: remapped,
-    coarse_notes,
-    report: findings,
-  }
+  Conversion { surface: rounded, pieces, copies, manifest, notes: remapped, report: findings }
 }
 
 // True if the triangles that are marked with this face are the ones that were cut from it and have

@@ -39,7 +39,7 @@ test "any model converts, on any grid, into pieces that have nothing spare" (
   }
 
   converted = Conversion.of(awkward_model(edit rng), [], settings)
-  for piece in converted.pieces + converted.copies {
+  for piece in converted.pieces + (converted.copies?.pieces else []) {
     file = PieceFile.of(converted.surface, piece)
     expect not file.triangles.is_empty()
     expect Set.of(piece.vertices).size == file.vertices.size

@@ -1,5 +1,6 @@
 // The JSON files that the command writes. README.md describes them.
 import json { Json }
+import ./coarse { Copies }
 import ./grid { Point, Step }
 import ./model { Corner }
 import ./piece { Piece, VertexLimit }
@@ -86,11 +87,10 @@ pub data Listing {
 
 pub data CopyListing { file: Text, vertices: Size, triangles: Size }
 
-// `copies` has each piece's coarse copy, or is empty if none were asked for.
 pub fn Manifest.of(
   surface: Surface,
   pieces: [Piece],
-  copies: [Piece],
+  copies: Copies?,
   settings: Settings,
 ) -> Manifest {
   claim result.settings == settings and result.pieces.size == pieces.size
@@ -100,8 +100,8 @@ pub fn Manifest.of(
   }
 
   claim every number, listed in result.pieces {
-    if number < copies.size {
-      lists_copy(listed, copies[number], number)
+    if copies is some(made) {
+      made.pieces.get(number) is some(thinned) and lists_copy(listed, thinned, number)
     } else {
       listed.coarse is none
     }
@@ -110,23 +110,23 @@ pub fn Manifest.of(
   Manifest {
     settings,
     pieces: List.filled_by(pieces.size, number => {
-      coarse = copies.get(number).map(piece => copy_listing(piece, number))
-      listing(surface, pieces[number], number, coarse)
+      listed_copy = copies.map(made => copy_listing(made.pieces[number], number))
+      listing(surface, pieces[number], number, listed_copy)
     }),
   }
 }
 
 pub fn Manifest.coarse_summary(self) -> Text {
-  coarse = @pieces.filter_map(listed => listed.coarse).sum(listed => listed.triangles)
+  left = @pieces.filter_map(listed => listed.coarse).sum(listed => listed.triangles)
   full = @pieces.sum(listed => listed.triangles)
-  "coarse triangles: {coarse.with_commas()} of {full.with_commas()}"
+  "coarse triangles: {left.with_commas()} of {full.with_commas()}"
 }
 
 pub spec fn lists_copy(listed: Listing, thinned: Piece, number: Size) -> Bool {
-  listed.coarse is some(coarse)
-    and coarse.file == copy_name(number)
-    and coarse.vertices == thinned.vertices.size
-    and coarse.triangles == thinned.triangles.size
+  listed.coarse is some(listed_copy)
+    and listed_copy.file == copy_name(number)
+    and listed_copy.vertices == thinned.vertices.size
+    and listed_copy.triangles == thinned.triangles.size
 }
 
 fn copy_listing(piece: Piece, number: Size) -> CopyListing {
@@ -151,8 +151,13 @@ pub spec fn describes(listed: Listing, file: PieceFile) -> Bool {
     }
 }
 
-fn listing(surface: Surface, piece: Piece, number: Size, take coarse: CopyListing?) -> Listing {
-  claim result.file == piece_name(number) and result.coarse == old coarse
+fn listing(
+  surface: Surface,
+  piece: Piece,
+  number: Size,
+  take listed_copy: CopyListing?,
+) -> Listing {
+  claim result.file == piece_name(number) and result.coarse == old listed_copy
   claim if PieceFile.of(surface, piece) returns file { describes(result, file) }
 
   (low, high) = box_around(piece.vertices.map(corner => surface.positions[corner.position]))
@@ -163,7 +168,7 @@ fn listing(surface: Surface, piece: Piece, number: Size, take coarse: CopyListin
     triangles: piece.triangles.size,
     low,
     high,
-    coarse,
+    coarse: listed_copy,
   }
 }
 

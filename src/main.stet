@@ -136,16 +136,16 @@ fn save(out: cli.File, converted: Conversion) {
       add_file(edit tree, documents.piece_name(number), json.encode(file))
     }
 
-    for number, piece in converted.copies {
-      file = PieceFile.of(converted.surface, piece)
-      add_file(edit tree, documents.copy_name(number), json.encode(file))
-    }
-
     add_file(edit tree, "manifest.json", json.encode(converted.manifest))
     add_file(edit tree, "notes.json", json.encode(converted.notes))
     add_file(edit tree, "report.json", json.encode(converted.report))
-    if converted.coarse_notes is some(coarse_notes) {
-      add_file(edit tree, "coarse-notes.json", json.encode(coarse_notes))
+    if converted.copies is some(copies) {
+      for number, piece in copies.pieces {
+        file = PieceFile.of(converted.surface, piece)
+        add_file(edit tree, documents.copy_name(number), json.encode(file))
+      }
+
+      add_file(edit tree, "coarse-notes.json", json.encode(copies.notes))
     }
   }) catch e {
     fail Failure { trouble: :not_saved, message: "couldn't save {out.text()}: {e}" }
@@ -183,7 +183,7 @@ fn run(options: Options) {
   save(options.out, converted)
   warn_of_lost_notes(converted.notes)
   Console.print(converted.report.summary(converted.pieces.size))
-  if options.coarse is not none { Console.print(converted.manifest.coarse_summary()) }
+  if converted.copies is not none { Console.print(converted.manifest.coarse_summary()) }
 }
 
 // `cli` keeps an option's last value, which would drop the other notes. It could collect them in a
