@@ -8,6 +8,7 @@ import ./geometry {
 }
 import ./grid { Point }
 import ./sweep { is_sound_counterclockwise }
+import ./viewpoint
 
 // The triangles name the polygon's corners by index, and keep its direction of travel.
 //
@@ -60,7 +61,7 @@ pub fn split(scanned: [Point], rounded: [Point]) -> Split {
   claim if sound_outline(scanned, rounded) is some(points) {
     all_turn_left(result.triangles, points) and not result.is_folded
   } else {
-    view = geometry.best_view(scanned)
+    view = viewpoint.best_view(scanned)
     add_up_to_outline(result.triangles, scanned.size)
       and result.is_folded
         == (has_backward(result.triangles, view.flatten(scanned))
@@ -84,10 +85,10 @@ fn sound_outline(scanned: [Point], rounded: [Point]) -> List<Flat>? {
   }
 
   claim if result is some(points) {
-    any view in geometry.fullest_views(scanned) { points == view.flatten(rounded) }
+    any view in viewpoint.candidate_views(scanned) { points == view.flatten(rounded) }
   }
 
-  for view in geometry.fullest_views(scanned) {
+  for view in viewpoint.candidate_views(scanned) {
     points = view.flatten(rounded)
     if is_sound_counterclockwise(points, scanned)
         and is_sound_counterclockwise(view.flatten(scanned), scanned) {
@@ -103,7 +104,7 @@ fn sound_outline(scanned: [Point], rounded: [Point]) -> List<Flat>? {
 fn split_as_scanned(scanned: [Point], rounded: [Point]) -> Split {
   proved require scanned.size >= 3 and rounded.size == scanned.size
 
-  view = geometry.best_view(scanned)
+  view = viewpoint.best_view(scanned)
   points = view.flatten(scanned)
   triangles = if points.size <= 4 { split_small(points) } else { cut_ears(points) }
   is_folded = any_backward(triangles, points)
