@@ -1,12 +1,9 @@
-// Splits a polygon into triangles, by cutting off ears.
-part proofs/triangulate
-
-import ./boxes { Boxes }
+// Splits a face into triangles, in one way if it's sound and in another if it isn't.
 import ./delaunay
-import ./geometry {
-  Flat, all_turn_left, holds_diagonal, is_spike, roundness, squared_distance, turn,
-}
+import ./ears
+import ./geometry { Flat, all_turn_left, holds_diagonal, roundness, turn }
 import ./grid { Point }
+import ./ring { add_up_to_outline }
 import ./sweep { is_sound_counterclockwise }
 import ./viewpoint
 
@@ -15,34 +12,6 @@ import ./viewpoint
 // Their edges always add up to the polygon's outline. So unless one of them faces backward, which
 // is what `is_folded` says, they cover the polygon exactly. That goes for the rounded polygon too.
 pub data Split { triangles: List<[Size; 3]>, is_folded: Bool }
-
-// Is 1 if the edge from `a` to `b` goes from `from` to `to`, and -1 if it goes the other way.
-spec fn along(a: Int, b: Int, from: Int, to: Int) -> Int {
-  Int(a == from and b == to) - Int(a == to and b == from)
-}
-
-spec fn drawn(triangles: [[Size; 3]], from: Int, to: Int) -> Int {
-  triangles.sum(
-    ([a, b, c]) => along(a, b, from, to) + along(b, c, from, to) + along(c, a, from, to)
-  )
-}
-
-spec fn next_corner(corner: Int, count: Int) -> Int {
-  if corner == count - 1 { 0 } else { corner + 1 }
-}
-
-// True if there are two triangles fewer than corners, and their edges add up to the outline, where
-// two that go opposite ways cancel.
-spec fn add_up_to_outline(triangles: [[Size; 3]], count: Int) -> Bool {
-  triangles.size == count - 2
-    and triangles.all(([a, b, c]) => max(a, max(b, c)) < count)
-    and every from in 0..count {
-      every to in 0..count {
-        drawn(triangles, from, to)
-          == Int(to == next_corner(from, count)) - Int(from == next_corner(to, count))
-      }
-    }
-}
 
 spec fn has_backward(triangles: [[Size; 3]], points: [Flat]) -> Bool {
   any triangle in triangles {
@@ -72,7 +41,7 @@ pub fn split(scanned: [Point], rounded: [Point]) -> Split {
   triangles = if points.size <= 4 {
     split_small(points)
   } else {
-    delaunay.improve(points, cut_sound(points))
+    delaunay.improve(points, ears.cut_sound(points))
   }
 
   Split { triangles, is_folded: false }
@@ -106,7 +75,7 @@ fn split_as_scanned(scanned: [Point], rounded: [Point]) -> Split {
 
   view = viewpoint.best_view(scanned)
   points = view.flatten(scanned)
-  triangles = if points.size <= 4 { split_small(points) } else { cut_ears(points) }
+  triangles = if points.size <= 4 { split_small(points) } else { ears.cut_unsound(points) }
   is_folded = any_backward(triangles, points)
     or any_backward(triangles, view.on_grid(scanned, rounded).flatten(rounded))
   Split { triangles, is_folded }
@@ -133,194 +102,11 @@ fn split_small(points: [Flat]) -> List<[Size; 3]> {
   if is_from_a { [[0, 1, 2], [0, 2, 3]] } else { [[0, 1, 3], [1, 2, 3]] }
 }
 
-// The part of a polygon that's left, as a doubly linked list of its corners.
-type Ring {
-  points: [Flat],
-  is_sound: Bool,  // If so, the face is to the left of every edge, even where one doubles back.
-  before: List<Size>,
-  after: List<Size>,
-  is_cut: List<Bool>,
-  boxes: Boxes,  // This has every corner, even once it's cut.
-  triangles: List<[Size; 3]> = [],
-}
-  claim @before.size == @points.size
-    and @after.size == @points.size
-    and @is_cut.size == @points.size
-  claim @is_cut.count(is_cut => is_cut) == @triangles.size <= @points.size - 2
-  claim @triangles.all(([a, b, c]) => max(a, max(b, c)) < @points.size)
-  claim if @is_sound { all_turn_left(@triangles, @points) }
-  claim every corner in 0..@points.size {
-    @is_cut[corner] or is_linked(corner, @before, @after, @is_cut)
+// True of a triangle that turns left, and of a quad that has a diagonal between two such triangles.
+spec fn has_left_turning_split(points: [Flat]) -> Bool {
+  if points.size == 3 {
+    all_turn_left([[0, 1, 2]], points)
+  } else {
+    all_turn_left([[0, 1, 2], [0, 2, 3]], points) or all_turn_left([[0, 1, 3], [1, 2, 3]], points)
   }
-
-  // The triangles and what's left add up to the outline.
-  claim every from in 0..@points.size {
-    every to in 0..@points.size {
-      drawn(@triangles, from, to)
-          + Int(not @is_cut[from] and @after[from] == to)
-          - Int(not @is_cut[to] and @after[to] == from)
-        == Int(to == next_corner(from, @points.size)) - Int(from == next_corner(to, @points.size))
-    }
-  }
-
-fn Ring.new(points: [Flat], is_sound: Bool) -> Ring {
-  proved require points.size >= 3
-
-  count = points.size
-  Ring {
-    points,
-    is_sound,
-    before: List.filled_by(count, corner => (corner + count - 1) % count),
-    after: List.filled_by(count, corner => (corner + 1) % count),
-    is_cut: List.filled(count, false),
-    boxes: Boxes(points),
-  }
-}
-
-fn cut_ears(points: [Flat]) -> List<[Size; 3]> {
-  proved require points.size >= 3
-  claim add_up_to_outline(result, points.size)
-
-  var ring = Ring(points, is_sound: false)
-  ring.cut_spikes(ring.corners_left())
-  while not ring.is_done() {
-    cut_before = ring.triangles.size
-    ring.cut_rounds()
-
-    // An outline that crosses itself can run out of ears. The rest of it becomes a fan.
-    if ring.triangles.size == cut_before {
-      left = ring.corners_left()
-      for at, corner in left {
-        invariant every later in left[at..] { not ring.is_cut[later] }
-
-        if not ring.is_done() { ring.cut(corner) }
-      }
-    }
-  }
-
-  proof last_two_cancel(ring.before, ring.after, ring.is_cut)
-  take ring.triangles
-}
-
-fn cut_sound(points: [Flat]) -> List<[Size; 3]> {
-  proved require points.size >= 3
-  claim all_turn_left(result, points)
-
-  var ring = Ring(points, is_sound: true)
-  ring.cut_rounds()
-  if not ring.is_done() { panic("a sound outline has an ear") }
-  take ring.triangles
-}
-
-fn Ring.is_done(self) -> Bool { @triangles.size == @points.size - 2 }
-
-fn Ring.corners_left(self) -> List<Size> {
-  claim every corner in result { @is_cut.get(corner) == false }
-  claim result.all_distinct(corner => corner)
-
-  var corners = List<Size>()
-  for corner, is_cut in @is_cut {
-    if not is_cut { corners.push(corner) }
-  }
-
-  corners
-}
-
-// Making the shorter cuts first goes down a strip in a zigzag. A fan's long triangles would each be
-// near most of the corners, and need a flip for every pair of them on its two sides.
-fn Ring.cut_rounds(edit self) {
-  var candidates = @corners_left()
-  while not candidates.is_empty() {
-    candidates = @cut_round(candidates)
-    candidates.sort_by(
-      corner => squared_distance(@points[@before[corner]], @points[@after[corner]])
-    )
-  }
-}
-
-// Cuts the ears among `candidates`, and returns the corners whose neighbors changed. Those wait for
-// the next round, or each ear would lead to the one beside it and make a fan of slivers.
-fn Ring.cut_round(edit self, candidates: [Size]) -> List<Size> {
-  var changed = Set<Size>()
-  for corner in candidates {
-    if @is_done() { return [] }
-    if @is_cut[corner] or changed.has(corner) or not @is_ear(corner) { continue }
-    neighbors: List<Size> = [@before[corner], @after[corner]]
-    @cut(corner)
-    changed.extend(neighbors)
-    if not @is_sound { @cut_spikes(neighbors) }
-  }
-
-  changed.keys()
-}
-
-// A spike has no inside, so the corners along it could pass for ears. It has to go at once.
-fn Ring.cut_spikes(edit self, take suspects: List<Size>) {
-  proved require not @is_sound
-
-  while not @is_done() and suspects.pop() is some(corner) {
-    (before, after) = (@before[corner], @after[corner])
-    if not @is_cut[corner] and is_spike(@points[before], @points[corner], @points[after]) {
-      @cut(corner)
-      suspects.extend([before, after])
-    }
-  }
-}
-
-fn Ring.cut(edit self, corner: Size) {
-  proved require @is_cut.get(corner) == false and not @is_done()
-  proved require not @is_sound
-    or geometry.turns_left(@before[corner], corner, @after[corner], @points)
-  claim @is_cut == (old @is_cut).with_item_at(corner, true)
-
-  (before, after) = (@before[corner], @after[corner])
-  @triangles.push([before, corner, after])
-  @after[before] = after
-  @before[after] = before
-  @is_cut[corner] = true
-}
-
-fn Ring.is_ear(self, corner: Size) -> Bool {
-  (a, b, c) = (@points[@before[corner]], @points[corner], @points[@after[corner]])
-  if turn(a, b, c) <= 0 { return false }
-
-  var is_retraced = false
-  is_blocked = @boxes.any_near([a, b, c], other => {
-    if @is_cut[other] { return false }
-    if @retraces(other, a, b, c) { is_retraced = true }
-    @intrudes(other, a, b, c)
-  })
-
-  not is_blocked and (@is_sound or not is_retraced or @winding_beside(corner) > 0)
-}
-
-// True if the outline at `corner` runs back along both sides of the ear a, b, c. That's the bend of
-// a bridge, and nothing nearby tells whether it runs through the face or through empty space.
-fn Ring.retraces(self, corner: Size, a: Flat, b: Flat, c: Flat) -> Bool {
-  @points[corner] == b
-    and is_spike(@points[@before[corner]], b, c)
-    and is_spike(a, b, @points[@after[corner]])
-}
-
-// Counts how often what's left winds around a point just left of the edge that leaves `corner`.
-fn Ring.winding_beside(self, corner: Size) -> Int {
-  (start, end) = (@points[corner], @points[@after[corner]])
-  @corners_left().sum(other => {
-    (from, to) = (@points[other], @points[@after[other]])
-    crossing = Int(turn(start, end, to) > 0) - Int(turn(start, end, from) > 0)
-    if turn(from, to, start).sign() == crossing { crossing } else { 0 }
-  })
-}
-
-// True if the outline at `corner` reaches into the ear a, b, c, or touches the cut from c to a.
-// Touching the other two sides from outside is harmless, and the bridge to a hole does that.
-fn Ring.intrudes(self, corner: Size, a: Flat, b: Flat, c: Flat) -> Bool {
-  point = @points[corner]
-  sides = [(a, b), (b, c), (c, a)]
-  if sides.any(((from, to)) => turn(from, to, point) < 0) { return false }
-  if turn(a, b, point) > 0 and turn(b, c, point) > 0 { return true }
-
-  [@before[corner], @after[corner]].any(neighbor => {
-    sides.all(((from, to)) => turn(from, to, point) > 0 or turn(from, to, @points[neighbor]) > 0)
-  })
 }
