@@ -20,13 +20,6 @@ pub fn Report.of(surface: Surface) -> Report {
   claim result.faces == surface.face_count and result.surviving_triangles == surface.triangles.size
   claim lists_flaws(result, surface.flaws)
 
-  // Any face that's recorded as having lost a triangle is listed.
-  claim every flaw in surface.flaws {
-    if flaw.surviving < flaw.triangles {
-      result.collapsed.has(entry(flaw)) or result.partly_collapsed.has(entry(flaw))
-    }
-  }
-
   flaws = surface.flaws
   Report {
     faces: surface.face_count,
