@@ -1,5 +1,5 @@
 import random
-import ./samples { read_model, wall }
+import ./samples { placed_wall, read_model, wall }
 
 fn surface_of(text: Str) -> Surface { Surface.of(read_model(text), 1, 0.001) }
 
@@ -77,28 +77,19 @@ type Vector = [F64; 3]
 // Returns bands, blocks and flakes of squares, whose widths are among `sizes`. They lie in all
 // three planes, so they face each other, meet and form bends. The whole is then turned.
 fn scattered_parts(edit rng: random.Rng, spread: Int, sizes: [Int]) -> Surface {
-  var text = "vt 0 0\n"
+  var text = ""
   angles = List.filled_by(3, _ => if rng.below(3) == 0 { 0.0 } else { rng.float() * 6.3 })
   for _ in 0..rng.between(2, 7) {
     columns = 1 + rng.below(2.pow(rng.below(6)))
     rows = 1 + rng.below(40 / columns).isqrt()
     (size, along, is_upright) = (sizes[rng.below(sizes.size)], rng.below(3), rng.below(2))
     origin = List.filled_by(3, _ => rng.below(spread) * rng.below(2))
-    for row in 0..=rows {
-      for column in 0..=columns {
-        var point: Vector = [F64(origin[0]), F64(origin[1]), F64(origin[2])]
-        point[along] += F64(column * size)
-        point[(along + 1 + is_upright) % 3] += F64(row * size)
-        text.add("v {turned(point, angles).map(number => number.to_fixed(4)).join(" ")}\n")
-      }
-    }
-
-    for row in 0..rows {
-      for column in 0..columns {
-        low = (row - rows - 1) * (columns + 1) + column
-        text.add("f {low}/1 {low + 1}/1 {low + columns + 2}/1 {low + columns + 1}/1\n")
-      }
-    }
+    text.add(placed_wall(columns, rows, (column, row) => {
+      var point: Vector = [F64(origin[0]), F64(origin[1]), F64(origin[2])]
+      point[along] += F64(column * size)
+      point[(along + 1 + is_upright) % 3] += F64(row * size)
+      turned(point, angles).map(number => number.to_fixed(4)).join(" ")
+    }))
   }
 
   Surface.of(read_model(text), 0.001, 1)
@@ -168,18 +159,14 @@ test "a piece with room to spare leaves nothing near it to a later piece" (seed:
 }
 
 test "a square that faces a row from far away gets a piece of its own" {
-  surface =
-    surface_of(wall(40, 1) + wall(1, 1).replace(" 0 0\n", " 39 0\n").replace(" 0 1\n", " 39 1\n"))
+  surface = surface_of(wall(40, 1) + placed_wall(1, 1, (x, z) => "{x} 39 {z}"))
   expect pieces(surface, 100).map(piece => piece.vertices.size).sorted() == [4, 82]
 }
 
 test "a band that bends back toward its start is one piece" {
-  var text = "vt 0 0\n"
-  for along in 0..=200 {
-    (x, y) = (min(min(along, 200 - along), 70), (along - 70).clamp(0, 60))
-    text.add("v {x} {y} 0\nv {x} {y} 1\n")
-    if along > 0 { text.add("f -4/1 -2/1 -1/1 -3/1\n") }
-  }
+  text = placed_wall(200, 1, (along, z) => {
+    "{min(min(along, 200 - along), 70)} {(along - 70).clamp(0, 60)} {z}"
+  })
 
   expect pieces(surface_of(text), 402).size == 1
 }

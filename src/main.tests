@@ -4,7 +4,7 @@ import server/scenarios {
 }
 import ./samples {
   faces_on, five_cornered_square, leaning_ell, leaning_u, one_face, one_niche, one_niche_face,
-  turned_ell, two_niches, two_niches_face, upright_ell,
+  placed_wall, turned_ell, two_niches, two_niches_face, upright_ell, wall, wall_corners, wall_faces,
 }
 
 // Two squares, with a seam along the edge that they share.
@@ -451,15 +451,7 @@ test "harmless backslashes, comments and repeated names still convert" with scen
 
 test "two bands that face each other across a wide gap get a piece each" with scenarios {
   with_tool(() => {
-    var text = "vt 0 0\n"
-    for z in [0, 40] {
-      for x in 0..50 { text.add("v {x} 0 {z}\nv {x} 1 {z}\n") }
-      for x in 0..49 {
-        low = 2 * x - 100
-        text.add("f {low}/1 {low + 2}/1 {low + 3}/1 {low + 1}/1\n")
-      }
-    }
-
+    text = placed_wall(49, 1, level) + placed_wall(49, 1, (x, y) => "{x} {y} 40")
     expect_unreported(text, "--max-vertices 200", "98 faces became 196 triangles in 2 pieces")
     expect vertex_counts() == [100, 100]
   })
@@ -537,31 +529,8 @@ test "the coarse totals are given even if nothing is left" with scenarios {
   })
 }
 
-// Returns the `v` and `vt` lines of a square wall that's `side` squares wide.
-fn square_wall(side: Int, left: Int = 0) -> Text {
-  var text = ""
-  for y in 0..=side {
-    for x in 0..=side { text.add("v {left + x} {y} 0\nvt 0.{x} 0.{y}\n") }
-  }
-
-  text
-}
-
-// Returns the faces of the latest such wall. Squares count from 0, by rows.
-fn squares(side: Int, numbers: [Int], spot_shift: Int = 0) -> Text {
-  var text = ""
-  for number in numbers {
-    low = number + number / side - (side + 1).pow(2)
-    corners = [low, low + 1, low + side + 2, low + side + 1]
-    text.add("f {corners.map(corner => "{corner}/{corner + spot_shift}").join(" ")}\n")
-  }
-
-  text
-}
-
-fn whole_wall(side: Int, left: Int = 0) -> Text {
-  square_wall(side, left) + squares(side, List.filled_by(side * side, number => number))
-}
+// Places a wall's corners in the plane where z is 0.
+fn level(column: Int, row: Int) -> Text { "{column} {row} 0" }
 
 fn expect_coarse(text: Str, options: Str, outcome: Str, totals: Str) {
   write_file("wall.obj", text)
@@ -574,13 +543,16 @@ const one_piece_of_32 = "16 faces became 32 triangles in 1 piece"
 const one_piece_of_8 = "4 faces became 8 triangles in 1 piece"
 
 test "a flat wall's copy keeps only its outline" with scenarios {
-  with_tool(() => expect_coarse(whole_wall(4), "--coarse 0.01", one_piece_of_32, "14 of 32"))
+  with_tool(
+    () => expect_coarse(placed_wall(4, 4, level), "--coarse 0.01", one_piece_of_32, "14 of 32")
+  )
 }
 
 test "a bump goes only if it's within the distance" with scenarios {
   with_tool(() => {
-    shallow = whole_wall(2).replace("v 1 1 0", "v 1 1 {each("0.009", "0.01")}")
-    deep = whole_wall(2, left: 3).replace("v 4 1 0", "v 4 1 {each("0.011", "0.0101")}")
+    shallow = placed_wall(2, 2, level).replace("v 1 1 0", "v 1 1 {each("0.009", "0.01")}")
+    deep = placed_wall(2, 2, (x, y) => level(3 + x, y))
+      .replace("v 4 1 0", "v 4 1 {each("0.011", "0.0101")}")
     text = "usemtl shallow\n{shallow}usemtl deep\n{deep}"
     expect_coarse(text, "--coarse 0.01", "8 faces became 16 triangles in 2 pieces", "14 of 16")
   })
@@ -588,17 +560,17 @@ test "a bump goes only if it's within the distance" with scenarios {
 
 test "a vertex stays if the paint would slide too far without it" with scenarios {
   with_tool(() => {
-    text = whole_wall(2).replace("vt 0.1 0.1", "vt 0.104 0.1")
+    text = placed_wall(2, 2, level).replace("vt 1e-3 1e-3", "vt 1.04e-3 1e-3")
     expect_coarse(text, "--coarse 0.01", one_piece_of_8, "8 of 8")
   })
 }
 
 test "a copy keeps its seams, and what it shares with another piece" with scenarios {
   with_tool(() => {
-    var text = square_wall(4)
-    for at in 0..25 { text.add("vt 0.{at % 5 + 5} 0.{at / 5}\n") }
-    text.add("usemtl a\n{squares(4, [0, 1, 4, 5, 8, 9, 12, 13], spot_shift: -25)}")
-    text.add("{squares(4, [2, 3, 6, 7])}usemtl b\n{squares(4, [10, 11, 14, 15])}")
+    var text = wall_corners(4, 4, level)
+    for at in 0..25 { text.add("vt {at % 5 + 5}e-3 {at / 5}e-3\n") }
+    text.add("usemtl a\n{wall_faces(4, 4, [0, 1, 4, 5, 8, 9, 12, 13], spot_shift: -25)}")
+    text.add("{wall_faces(4, 4, [2, 3, 6, 7])}usemtl b\n{wall_faces(4, 4, [10, 11, 14, 15])}")
     expect_coarse(text, "--coarse 0.01", "16 faces became 32 triangles in 2 pieces", "22 of 32")
   })
 }
@@ -612,7 +584,12 @@ test "notes that overlap keep their borders" with scenarios {
       `[{"text": "Offering table", "faces": [1, 2, 5, 6, 9, 10, 13, 14]},`
         + ` {"text": "Flood damage", "faces": [1, 2, 3, 4, 5, 6, 7, 8]}]`,
     )
-    expect_coarse(whole_wall(4), "--coarse 0.01 --notes notes.json", one_piece_of_32, "24 of 32")
+    expect_coarse(
+      placed_wall(4, 4, level),
+      "--coarse 0.01 --notes notes.json",
+      one_piece_of_32,
+      "24 of 32",
+    )
     coarse_notes = json.decode<List<WrittenNote>>(read_file("out/coarse-notes.json") else "")
     expect coarse_notes.map(note => note.triangles.size) == [12, 12]
     expect coarse_notes[0].triangles.count(location => coarse_notes[1].triangles.has(location)) == 6
@@ -628,7 +605,7 @@ test "the corner of a room stays sharp" with scenarios {
   with_tool(() => {
     text = "v 0 0 0\nv 1 0 0\nv 1 1 0\nv 0 0 1\nv 1 0 0.005\nv 1 1 1\nv 0 0 2\nv 1 0 2\nv 1 1 2\n"
       + "vt 0 0\nvt 0.1 0\nvt 0.2 0\nvt 0 0.1\nvt 0.1 0.0005\nvt 0.2 0.1\n"
-      + "vt 0 0.2\nvt 0.1 0.2\nvt 0.2 0.2\n{squares(2, [0, 1, 2, 3])}"
+      + "vt 0 0.2\nvt 0.1 0.2\nvt 0.2 0.2\n{wall_faces(2, 2, [0, 1, 2, 3])}"
     expect_coarse(text, "--coarse 0.01", one_piece_of_8, "6 of 8")
     file = json.decode<PieceFile>(read_file("out/coarse-00000.json") else "")
     for triangle in file.triangles {
@@ -640,7 +617,8 @@ test "the corner of a room stays sharp" with scenarios {
 
 test "a hole stays open, however great the distance" with scenarios {
   with_tool(() => {
-    text = square_wall(4) + squares(4, [0, 1, 2, 3, 4, 6, 7, 8, 9, 10, 11, 12, 13, 14, 15])
+    text = wall_corners(4, 4, level)
+      + wall_faces(4, 4, [0, 1, 2, 3, 4, 6, 7, 8, 9, 10, 11, 12, 13, 14, 15])
     expect_coarse(text, "--coarse 100", "15 faces became 30 triangles in 1 piece", "20 of 30")
   })
 }
@@ -648,7 +626,7 @@ test "a hole stays open, however great the distance" with scenarios {
 test "the coarse totals have commas" with scenarios {
   with_tool(() => {
     outcome = "600 faces became 1,200 triangles in 1 piece"
-    expect_coarse(samples.wall(600, 1), "--coarse 1", outcome, "1,200 of 1,200")
+    expect_coarse(wall(600, 1), "--coarse 1", outcome, "1,200 of 1,200")
   })
 }
 
@@ -734,7 +712,7 @@ test "joining doesn't change how a face is counted" with scenarios {
 }
 
 // Returns some rows of a wall that's four squares wide. Each face has `vt` lines of its own, and
-// either its own `v` lines too, or those of the latest `square_wall(4)`.
+// either its own `v` lines too, or those of the latest wall of that size.
 fn repeating_rows(rows: [Int], repeats_positions: Bool = true) -> Text {
   var text = ""
   for row in rows {
@@ -756,7 +734,8 @@ fn repeating_rows(rows: [Int], repeats_positions: Bool = true) -> Text {
 
 test "a joined wall's copy keeps only its outline" with scenarios {
   with_tool(() => {
-    text = square_wall(4) + repeating_rows([0, 1, 2, 3], repeats_positions: each(false, true))
+    text =
+      wall_corners(4, 4, level) + repeating_rows([0, 1, 2, 3], repeats_positions: each(false, true))
     expect_coarse(text, "--join --max-vertices 25 --coarse 0.001", one_piece_of_32, "14 of 32")
     expect vertex_counts() == [25]
   })
@@ -845,11 +824,7 @@ test "a tie rounds up on the last grid that was given, even below zero" with sce
 // A full piece is 10 wide, and the gaps are 8, 8 and 13.
 test "a piece gathers a row of flakes, up to a gap that's too wide" with scenarios {
   with_tool(() => {
-    var text = "vt 0 0\n"
-    for x in [0, 9, 18, 32] {
-      text.add("v {x} 0 0\nv {x + 1} 0 0\nv {x + 1} 1 0\nv {x} 1 0\nf -4/1 -3/1 -2/1 -1/1\n")
-    }
-
+    text = [0, 9, 18, 32].map(left => placed_wall(1, 1, (x, y) => level(left + x, y))).join("")
     expect_unreported(text, "--max-vertices 100", "4 faces became 8 triangles in 2 pieces")
     expect vertex_counts() == [12, 4]
   })

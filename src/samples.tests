@@ -9,22 +9,37 @@ pub fn read_model(text: Str) -> Model {
   reader.finish()
 }
 
-// Returns a wall of unit squares, whose left edge is at x = `left`. Its indices count backward, so
-// that walls can be joined into one file.
+// Returns a wall of unit squares that stands at y = 0, with its left edge at x = `left`.
 pub fn wall(columns: Int, rows: Int, left: Int = 0) -> Text {
+  placed_wall(columns, rows, (column, row) => "{left + column} 0 {row}")
+}
+
+// Returns a wall of squares. `position` gives the numbers of the corner at a column and a row.
+pub fn placed_wall(columns: Int, rows: Int, position: fn(Int, Int) -> Text) -> Text {
+  wall_corners(columns, rows, position)
+    + wall_faces(columns, rows, List.filled_by(columns * rows, number => number))
+}
+
+// Returns just a wall's `v` and `vt` lines, by rows.
+pub fn wall_corners(columns: Int, rows: Int, position: fn(Int, Int) -> Text) -> Text {
   var text = ""
   for row in 0..=rows {
     for column in 0..=columns {
-      text.add("v {left + column} 0 {row}\nvt {column}e-3 {row}e-3\n")
+      text.add("v {position(column, row)}\nvt {column}e-3 {row}e-3\n")
     }
   }
 
-  for row in 0..rows {
-    for column in 0..columns {
-      low = (row - rows - 1) * (columns + 1) + column
-      high = low + columns + 1
-      text.add("f {low}/{low} {low + 1}/{low + 1} {high + 1}/{high + 1} {high}/{high}\n")
-    }
+  text
+}
+
+// Returns some faces of the wall whose corners came last. Squares count from 0, by rows. The
+// indices count backward, so that walls can be joined into one file.
+pub fn wall_faces(columns: Int, rows: Int, squares: [Int], spot_shift: Int = 0) -> Text {
+  var text = ""
+  for square in squares {
+    low = square + square / columns - (columns + 1) * (rows + 1)
+    corners = [low, low + 1, low + columns + 2, low + columns + 1]
+    text.add("f {corners.map(corner => "{corner}/{corner + spot_shift}").join(" ")}\n")
   }
 
   text
