@@ -38,12 +38,49 @@ const flawed_faces = """
 
   """
 
+const square = "v 0 0 0\nv 1 0 0\nv 1 1 0\nv 0 1 0\nvt 0 0\nvt 1 0\nvt 1 1\nvt 0 1\n"
+
+const lower_half = "f 1/1 2/2 3/3\n"
+const upper_half = "f 1/1 3/3 4/4\n"
+
+const one_piece_of_32 = "16 faces became 32 triangles in 1 piece"
+const one_piece_of_8 = "4 faces became 8 triangles in 1 piece"
+
+// Places a wall's corners in the plane where z is 0.
+fn level(column: Int, row: Int) -> Text { "{column} {row} 0" }
+
 fn with_tool(scene: fn()) {
   scenarios.run(main, autostart: false, files: [("wall.obj", two_squares)], scene)
 }
 
-fn refusal(exit_code: Int, message: Str) -> CommandResult {
-  CommandResult { exit_code, stderr: "scanpieces: {message}\n" }
+// Converts the model into the folder out, and expects no face to be reported. `coarse` is what the
+// second line should say of the copies, if there should be one.
+fn expect_unreported(text: Str, options: Str, outcome: Str, coarse: Str? = none) {
+  write_file("wall.obj", text)
+  var stdout = "{outcome}: 0 collapsed, 0 partly collapsed, 0 folded\n"
+  if coarse is some(totals) { stdout.add("coarse triangles: {totals}\n") }
+  expect run_command("wall.obj out {options}".trim()) == CommandResult { stdout }
+}
+
+// Expects the run to print just this message, and to leave the folder out as it was.
+fn expect_refused(arguments: Str, exit_code: Int, message: Str) {
+  before = read_file("out/manifest.json")
+  expect run_command(arguments) == CommandResult { exit_code, stderr: "scanpieces: {message}\n" }
+  expect read_file("out/manifest.json") == before
+}
+
+fn read_manifest() -> documents.Manifest {
+  json.decode<documents.Manifest>(read_file("out/manifest.json") else "")
+}
+
+fn vertex_counts() -> List<Size> { read_manifest().pieces.map(listing => listing.vertices) }
+
+data WrittenNote is json.Json { triangles: List<(Size, Size)> }
+
+// Returns each coarse note's triangles.
+fn read_coarse_notes() -> List<List<(Size, Size)>> {
+  json.decode<List<WrittenNote>>(read_file("out/coarse-notes.json") else "")
+    .map(note => note.triangles)
 }
 
 test "a seam stays open even where its two sides round to the same numbers" with scenarios {
@@ -79,8 +116,8 @@ test "a seam stays open between equal `vt` lines, and between photographs" with 
 test "the settings have the defaults that README.md gives" with scenarios {
   with_tool(() => {
     expect run_command("wall.obj out").exit_code == 0
-    manifest = json.decode<documents.Manifest>(read_file("out/manifest.json") else "")
-    expect manifest.settings == Settings { max_vertices: 65_535, grid: 0.0001, spot_grid: 0.00001 }
+    expect read_manifest().settings
+      == Settings { max_vertices: 65_535, grid: 0.0001, spot_grid: 0.00001 }
   })
 }
 
@@ -111,12 +148,6 @@ test "the report lists each flawed face with its line" with scenarios {
         + `"folded":[{"face":5,"line":21,"triangles":2,"surviving":2}]}`
         + "\n"
   })
-}
-
-fn expect_unreported(text: Str, options: Str, outcome: Str) {
-  write_file("panel.obj", text)
-  expect run_command("panel.obj out {options}".trim())
-    == CommandResult { stdout: "{outcome}: 0 collapsed, 0 partly collapsed, 0 folded\n" }
 }
 
 test "a concave panel keeps all its triangles" with scenarios {
@@ -179,8 +210,6 @@ test "a note covers all of a wall with a niche, whose first corner is repeated" 
         + "\n"
   })
 }
-
-const square = "v 0 0 0\nv 1 0 0\nv 1 1 0\nv 0 1 0\nvt 0 0\nvt 1 0\nvt 1 1\nvt 0 1\n"
 
 test "a corner counts once unless its spot differs, or too few would be left" with scenarios {
   with_tool(() => {
@@ -268,11 +297,14 @@ test "notes follow their faces into the pieces, and keep what the scholars wrote
 test "notes that don't fit the model are refused" with scenarios {
   with_tool(() => {
     command = "wall.obj out --notes notes.json"
-    expect run_command(command) == refusal(2, "notes.json: no such file or folder")
+    expect_refused(command, 2, "notes.json: no such file or folder")
     for face in [0, 3] {
       write_file("notes.json", `[{"faces":[1]},{"faces":[` + "{face}]\}]")
-      expect run_command(command)
-        == refusal(1, "notes.json: note 2 names face {face}, but the model has faces 1 to 2")
+      expect_refused(
+        command,
+        1,
+        "notes.json: note 2 names face {face}, but the model has faces 1 to 2",
+      )
     }
 
     for text in ["", `[{"face":[1]}]`, `[{"faces":[1.5]}]`, `[{"faces":[1],"faces":[2]}]`] {
@@ -287,9 +319,12 @@ test "notes that don't fit the model are refused" with scenarios {
 test "bad input is refused, and nothing is written" with scenarios {
   with_tool(() => {
     write_file("bad.obj", two_squares + "f 1/1 2/2 9/1\n")
-    expect run_command("bad.obj out")
-      == refusal(1, "bad.obj:18: a corner names a position that no earlier line gives")
-    expect run_command("gone.obj out") == refusal(2, "gone.obj: no such file or folder")
+    expect_refused(
+      "bad.obj out",
+      1,
+      "bad.obj:18: a corner names a position that no earlier line gives",
+    )
+    expect_refused("gone.obj out", 2, "gone.obj: no such file or folder")
     for option in ["--max-vertices 2", "--grid 0", "--grid 1e-9", "--spot-grid -1"] {
       expect run_command("wall.obj out {option}").exit_code == 2
     }
@@ -302,12 +337,12 @@ test "a model that was cut short in its last line is refused, and nothing is wri
     with scenarios {
   with_tool(() => {
     write_file("cut.obj", "{square}f 1/1 2/2 3/3")
-    expect run_command("cut.obj out") == refusal(
+    expect_refused(
+      "cut.obj out",
       1,
       "cut.obj:9: the last line has no ending, so the file may have been cut short."
         + " If it's whole, end the line",
     )
-    expect read_file("out/manifest.json") is none
   })
 }
 
@@ -347,35 +382,30 @@ test "a model that's cut within any statement is refused, whatever its line endi
   })
 }
 
-// Expects the run to be refused, with a message that begins this way, and to write nothing.
-fn expect_refused(text: Str, options: Str, exit_code: Int, start: Str) {
-  write_file("wall.obj", text)
-  run = run_command("wall.obj out {options}".trim())
-  expect run.exit_code == exit_code and run.stdout == ""
-  expect run.stderr.starts_with("scanpieces: {start}")
-  expect read_file("out/manifest.json") is none
-}
-
-const lower_half = "f 1/1 2/2 3/3\n"
-const upper_half = "f 1/1 3/3 4/4\n"
-
 test "a name that ends in a backslash doesn't swallow the next face" with scenarios {
   with_tool(() => {
     write_file("notes.json", `[{"text": "cartouche", "faces": [1]}]`)
     text = "{square}{each("g east", "mtllib C:\\scans")}\\\n{lower_half}{upper_half}"
-    expect_refused(text, "--notes notes.json", 1, "wall.obj:9: ")
+    write_file("wall.obj", text)
+    expect_refused(
+      "wall.obj out --notes notes.json",
+      1,
+      "wall.obj:9: this line ends in a backslash, but the next one begins a statement."
+        + " Remove the backslash",
+    )
   })
 }
 
 test "a number that a Windows exporter failed to work out is refused" with scenarios {
   (depth, spot, refused) = each(
-    ("-1.#IND00", "0.5 0.6", "wall.obj:3: a position needs"),
-    ("0", "1.#QNAN0 1.#QNAN0", "wall.obj:6: a spot needs"),
+    ("-1.#IND00", "0.5 0.6", "wall.obj:3: a position needs three numbers"),
+    ("0", "1.#QNAN0 1.#QNAN0", "wall.obj:6: a spot needs one or two numbers"),
   )
   with_tool(() => {
     text =
       "v 0 0 0\nv 0.001 0 0\nv 0 0.001 {depth}\nvt 0.5 0.5\nvt 0.6 0.5\nvt {spot}\n{lower_half}"
-    expect_refused(text, "", 1, refused)
+    write_file("wall.obj", text)
+    expect_refused("wall.obj out", 1, "{refused}, each between -4e9 and 4e9")
   })
 }
 
@@ -383,8 +413,11 @@ test "a second file of notes is refused" with scenarios {
   with_tool(() => {
     write_file("paint.json", `[{"text": "red ochre", "faces": [1]}]`)
     write_file("signs.json", `[{"text": "cartouche", "faces": [2]}]`)
-    options = "--notes paint.json --notes signs.json"
-    expect_refused(square + lower_half + upper_half, options, 2, "--notes")
+    expect_refused(
+      "wall.obj out --notes paint.json --notes signs.json",
+      2,
+      "--notes can only be given once, so put the notes in one file (see --help)",
+    )
   })
 }
 
@@ -431,9 +464,13 @@ test "two photographs with one `usemtl` name are refused" with scenarios {
     ("usemap Map #1", "usemap Map #2", 12),
   )
   with_tool(() => {
-    text = "{square}{first}\n{lower_half}{second}\n{upper_half}"
-    expect_refused(text, "", 1, "wall.obj:{line}: ")
-    expect run_command("wall.obj out").stderr.contains("each photograph its own usemtl name")
+    write_file("wall.obj", "{square}{first}\n{lower_half}{second}\n{upper_half}")
+    expect_refused(
+      "wall.obj out",
+      1,
+      "wall.obj:{line}: an earlier face has the same usemtl name, but a different mtllib or usemap."
+        + " Give each photograph its own usemtl name",
+    )
   })
 }
 
@@ -529,23 +566,9 @@ test "the coarse totals are given even if nothing is left" with scenarios {
   })
 }
 
-// Places a wall's corners in the plane where z is 0.
-fn level(column: Int, row: Int) -> Text { "{column} {row} 0" }
-
-fn expect_coarse(text: Str, options: Str, outcome: Str, totals: Str) {
-  write_file("wall.obj", text)
-  first_line = "{outcome}: 0 collapsed, 0 partly collapsed, 0 folded\n"
-  expect run_command("wall.obj out {options}")
-    == CommandResult { stdout: "{first_line}coarse triangles: {totals}\n" }
-}
-
-const one_piece_of_32 = "16 faces became 32 triangles in 1 piece"
-const one_piece_of_8 = "4 faces became 8 triangles in 1 piece"
-
 test "a flat wall's copy keeps only its outline" with scenarios {
-  with_tool(
-    () => expect_coarse(placed_wall(4, 4, level), "--coarse 0.01", one_piece_of_32, "14 of 32")
-  )
+  text = placed_wall(4, 4, level)
+  with_tool(() => expect_unreported(text, "--coarse 0.01", one_piece_of_32, coarse: "14 of 32"))
 }
 
 test "a bump goes only if it's within the distance" with scenarios {
@@ -554,14 +577,15 @@ test "a bump goes only if it's within the distance" with scenarios {
     deep = placed_wall(2, 2, (x, y) => level(3 + x, y))
       .replace("v 4 1 0", "v 4 1 {each("0.011", "0.0101")}")
     text = "usemtl shallow\n{shallow}usemtl deep\n{deep}"
-    expect_coarse(text, "--coarse 0.01", "8 faces became 16 triangles in 2 pieces", "14 of 16")
+    outcome = "8 faces became 16 triangles in 2 pieces"
+    expect_unreported(text, "--coarse 0.01", outcome, coarse: "14 of 16")
   })
 }
 
 test "a vertex stays if the paint would slide too far without it" with scenarios {
   with_tool(() => {
     text = placed_wall(2, 2, level).replace("vt 1e-3 1e-3", "vt 1.04e-3 1e-3")
-    expect_coarse(text, "--coarse 0.01", one_piece_of_8, "8 of 8")
+    expect_unreported(text, "--coarse 0.01", one_piece_of_8, coarse: "8 of 8")
   })
 }
 
@@ -571,11 +595,10 @@ test "a copy keeps its seams, and what it shares with another piece" with scenar
     for at in 0..25 { text.add("vt {at % 5 + 5}e-3 {at / 5}e-3\n") }
     text.add("usemtl a\n{wall_faces(4, 4, [0, 1, 4, 5, 8, 9, 12, 13], spot_shift: -25)}")
     text.add("{wall_faces(4, 4, [2, 3, 6, 7])}usemtl b\n{wall_faces(4, 4, [10, 11, 14, 15])}")
-    expect_coarse(text, "--coarse 0.01", "16 faces became 32 triangles in 2 pieces", "22 of 32")
+    outcome = "16 faces became 32 triangles in 2 pieces"
+    expect_unreported(text, "--coarse 0.01", outcome, coarse: "22 of 32")
   })
 }
-
-data WrittenNote is json.Json { triangles: List<(Size, Size)> }
 
 test "notes that overlap keep their borders" with scenarios {
   with_tool(() => {
@@ -584,15 +607,15 @@ test "notes that overlap keep their borders" with scenarios {
       `[{"text": "Offering table", "faces": [1, 2, 5, 6, 9, 10, 13, 14]},`
         + ` {"text": "Flood damage", "faces": [1, 2, 3, 4, 5, 6, 7, 8]}]`,
     )
-    expect_coarse(
+    expect_unreported(
       placed_wall(4, 4, level),
       "--coarse 0.01 --notes notes.json",
       one_piece_of_32,
-      "24 of 32",
+      coarse: "24 of 32",
     )
-    coarse_notes = json.decode<List<WrittenNote>>(read_file("out/coarse-notes.json") else "")
-    expect coarse_notes.map(note => note.triangles.size) == [12, 12]
-    expect coarse_notes[0].triangles.count(location => coarse_notes[1].triangles.has(location)) == 6
+    coarse_notes = read_coarse_notes()
+    expect coarse_notes.map(triangles => triangles.size) == [12, 12]
+    expect coarse_notes[0].count(location => coarse_notes[1].has(location)) == 6
 
     expect run_command("wall.obj plain --notes notes.json").exit_code == 0
     for name in ["piece-00000.json", "notes.json", "report.json"] {
@@ -606,7 +629,7 @@ test "the corner of a room stays sharp" with scenarios {
     text = "v 0 0 0\nv 1 0 0\nv 1 1 0\nv 0 0 1\nv 1 0 0.005\nv 1 1 1\nv 0 0 2\nv 1 0 2\nv 1 1 2\n"
       + "vt 0 0\nvt 0.1 0\nvt 0.2 0\nvt 0 0.1\nvt 0.1 0.0005\nvt 0.2 0.1\n"
       + "vt 0 0.2\nvt 0.1 0.2\nvt 0.2 0.2\n{wall_faces(2, 2, [0, 1, 2, 3])}"
-    expect_coarse(text, "--coarse 0.01", one_piece_of_8, "6 of 8")
+    expect_unreported(text, "--coarse 0.01", one_piece_of_8, coarse: "6 of 8")
     file = json.decode<PieceFile>(read_file("out/coarse-00000.json") else "")
     for triangle in file.triangles {
       corners = triangle.map(index => file.vertices[index])
@@ -619,20 +642,16 @@ test "a hole stays open, however great the distance" with scenarios {
   with_tool(() => {
     text = wall_corners(4, 4, level)
       + wall_faces(4, 4, [0, 1, 2, 3, 4, 6, 7, 8, 9, 10, 11, 12, 13, 14, 15])
-    expect_coarse(text, "--coarse 100", "15 faces became 30 triangles in 1 piece", "20 of 30")
+    outcome = "15 faces became 30 triangles in 1 piece"
+    expect_unreported(text, "--coarse 100", outcome, coarse: "20 of 30")
   })
 }
 
 test "the coarse totals have commas" with scenarios {
   with_tool(() => {
     outcome = "600 faces became 1,200 triangles in 1 piece"
-    expect_coarse(wall(600, 1), "--coarse 1", outcome, "1,200 of 1,200")
+    expect_unreported(wall(600, 1), "--coarse 1", outcome, coarse: "1,200 of 1,200")
   })
-}
-
-fn vertex_counts() -> List<Size> {
-  manifest = json.decode<documents.Manifest>(read_file("out/manifest.json") else "")
-  manifest.pieces.map(listing => listing.vertices)
 }
 
 const square_with_repeated_spots = "v 0 0 0\nv 1 0 0\nv 1 1 0\nv 0 1 0\n"
@@ -736,7 +755,12 @@ test "a joined wall's copy keeps only its outline" with scenarios {
   with_tool(() => {
     text =
       wall_corners(4, 4, level) + repeating_rows([0, 1, 2, 3], repeats_positions: each(false, true))
-    expect_coarse(text, "--join --max-vertices 25 --coarse 0.001", one_piece_of_32, "14 of 32")
+    expect_unreported(
+      text,
+      "--join --max-vertices 25 --coarse 0.001",
+      one_piece_of_32,
+      coarse: "14 of 32",
+    )
     expect vertex_counts() == [25]
   })
 }
@@ -745,7 +769,7 @@ test "two photographs aren't joined" with scenarios {
   with_tool(() => {
     text = "usemtl lower\n{repeating_rows([0, 1])}usemtl upper\n{repeating_rows([2, 3])}"
     outcome = "16 faces became 32 triangles in 2 pieces"
-    expect_coarse(text, "--join --coarse 0.001", outcome, "20 of 32")
+    expect_unreported(text, "--join --coarse 0.001", outcome, coarse: "20 of 32")
   })
 }
 
@@ -753,9 +777,9 @@ test "a note on a joined wall keeps its border" with scenarios {
   with_tool(() => {
     write_file("notes.json", `[{"text": "cartouche", "faces": [6, 7, 10, 11]}]`)
     options = "--join --coarse 0.001 --notes notes.json"
-    expect_coarse(repeating_rows([0, 1, 2, 3]), options, one_piece_of_32, "30 of 32")
-    coarse_notes = json.decode<List<WrittenNote>>(read_file("out/coarse-notes.json") else "")
-    expect coarse_notes.map(note => note.triangles.size) == [6]
+    expect_unreported(repeating_rows([0, 1, 2, 3]), options, one_piece_of_32, coarse: "30 of 32")
+    coarse_notes = read_coarse_notes()
+    expect coarse_notes.map(triangles => triangles.size) == [6]
   })
 }
 
@@ -771,15 +795,19 @@ test "a note whose faces all collapsed gets a warning, and the run succeeds" wit
       stderr: "scanpieces: note 2 covers nothing, since all its faces collapsed\n",
     }
 
-    expect run_command("wall.obj out") == refusal(2, "out already exists, so name a new folder")
+    expect_refused("wall.obj out", 2, "out already exists, so name a new folder")
   })
 }
 
 test "a note is refused if any of its faces is missing" with scenarios {
   with_tool(() => {
     write_file("notes.json", `[{"text": "Cartouche", "faces": [2, 3]}]`)
-    text = square + lower_half + upper_half
-    expect_refused(text, "--notes notes.json", 1, "notes.json: note 1 names face 3")
+    write_file("wall.obj", square + lower_half + upper_half)
+    expect_refused(
+      "wall.obj out --notes notes.json",
+      1,
+      "notes.json: note 1 names face 3, but the model has faces 1 to 2",
+    )
   })
 }
 
@@ -793,8 +821,12 @@ test "a model may mix its line endings, and begin with a byte-order mark" with s
 
 test "a mistake in a continued face is refused with the face's first line" with scenarios {
   with_tool(() => {
-    text = "{square}vn 0 0 1\nf 1/1/1 2/2/1 3/3/1\nf 1//1 \\\n3//1 4//1\n"
-    expect_refused(text, "", 1, "wall.obj:11: a corner has to name a position and a spot")
+    write_file("wall.obj", "{square}vn 0 0 1\nf 1/1/1 2/2/1 3/3/1\nf 1//1 \\\n3//1 4//1\n")
+    expect_refused(
+      "wall.obj out",
+      1,
+      "wall.obj:11: a corner has to name a position and a spot, as in 12/7",
+    )
   })
 }
 
@@ -832,14 +864,10 @@ test "a piece gathers a row of flakes, up to a gap that's too wide" with scenari
 
 test "nothing is ever replaced" with scenarios {
   with_tool(() => {
-    expect run_command("wall.obj wall.obj")
-      == refusal(2, "wall.obj already exists, so name a new folder")
+    expect_refused("wall.obj wall.obj", 2, "wall.obj already exists, so name a new folder")
     expect read_file("wall.obj") == two_squares
     expect run_command("wall.obj out").exit_code == 0
-    first = read_file("out/manifest.json")
-    expect run_command("wall.obj out --grid 1")
-      == refusal(2, "out already exists, so name a new folder")
-    expect read_file("out/manifest.json") == first
+    expect_refused("wall.obj out --grid 1", 2, "out already exists, so name a new folder")
   })
 }
 
