@@ -62,6 +62,11 @@ fn counted_corners(written: [Corner], model: Model) -> List<Corner> {
   if counted.size < 3 { written } else { counted }
 }
 
+// Returns an index as OBJ writes it, counted from the start or from the end.
+fn either_way(index: Int, count: Int, edit rng: random.Rng) -> Int {
+  if rng.below(2) == 0 { index + 1 } else { index - count }
+}
+
 // The proofs begin with a Model, so this checks all of one. Numbers often repeat, since two lines
 // with the same numbers have to stay apart.
 test "a model reads back as it was written, however its statements are mixed" (seed: u32) {
@@ -239,11 +244,6 @@ test "any other # begins a comment, and a broken normal is dropped" {
   )
   expect read_model("{header}{written}\nf 1/1 2/1 3/1")
     == read_model("{header}{meant}\nf 1/1 2/1 3/1")
-}
-
-// Returns an index as OBJ writes it, counted from the start or from the end.
-fn either_way(index: Int, count: Int, edit rng: random.Rng) -> Int {
-  if rng.below(2) == 0 { index + 1 } else { index - count }
 }
 
 test "a photograph's name that isn't UTF-8 is refused, since mending it could join two photographs" {
