@@ -3,17 +3,14 @@
 
 It judges only the files that were written. The number of walls may be given as an argument.
 """
-import itertools
-import json
 import math
-import os
 import random
-import shutil
-import subprocess
 import sys
 from collections import Counter, defaultdict
 from fractions import Fraction
 from pathlib import Path
+
+from support import Run, carved_wall, write_model, write_notes
 
 WALLS = int(sys.argv[1]) if len(sys.argv) > 1 else 150
 
@@ -91,29 +88,25 @@ def places(triangles):
             for place in ([a[:3]], [a[:3], b[:3]])}
 
 
-def load(name):
-    return json.loads(Path("out", name).read_text())
-
-
-def read_pieces(listings, notes):
+def read_pieces(run, listings, notes):
     notes_on = defaultdict(tuple)
     for number, note in enumerate(notes):
         assert note["triangles"] == sorted(note["triangles"])
         for location in note["triangles"]:
             notes_on[tuple(location)] += (number,)
     for number, listing in enumerate(listings):
-        piece = load(listing["file"])
+        piece = run.load(listing["file"])
         assert all(listing[name] == len(piece[name]) for name in ("vertices", "triangles"))
         assert set(sum(piece["triangles"], [])) == set(range(listing["vertices"]))
         triangles = enumerate(piece["triangles"])
         yield piece, [Triangle(piece, indices, notes_on[number, at]) for at, indices in triangles]
 
 
-def check(distance):
-    """Checks the folder out, and returns how many triangles the copies and the pieces have."""
-    listings = load("manifest.json")["pieces"]
-    fulls = list(read_pieces(listings, load("notes.json")))
-    copies = list(read_pieces([entry["coarse"] for entry in listings], load("coarse-notes.json")))
+def check(run, distance):
+    """Checks what the run wrote, and returns how many triangles the copies and the pieces have."""
+    fulls = list(read_pieces(run, run.listings, run.load("notes.json")))
+    copy_listings = [listing["coarse"] for listing in run.listings]
+    copies = list(read_pieces(run, copy_listings, run.load("coarse-notes.json")))
     users = Counter(place for _, full in fulls for place in places(full))
     for (piece, full), (copy, coarse) in zip(fulls, copies):
         assert copy["photograph"] == piece["photograph"]
@@ -180,32 +173,25 @@ def awkward_wall(rng):
     return "\n".join(lines) + "\n", len(faces)
 
 
-def convert(out, *options):
-    shutil.rmtree(out, ignore_errors=True)
-    command = [os.environ["PROGRAM"], "wall.obj", out, "--notes", "notes.json", *options]
-    subprocess.run(command, check=True, capture_output=True)
-    return {path.name: path.read_bytes() for path in Path(out).iterdir()}
-
-
 totals = Counter()
 for seed in range(WALLS):
     rng = random.Random(seed)
     model, faces = awkward_wall(rng)
     Path("wall.obj").write_text(model)
     spans = [sorted(rng.choices(range(1, faces + 1), k=2)) for _ in range(rng.choice([0, 0, 1, 3]))]
-    Path("notes.json").write_text(json.dumps([{"faces": [*range(a, b), a]} for a, b in spans]))
+    write_notes([{"faces": [*range(a, b), a]} for a, b in spans])
     grid, distance = rng.choice(["0.00000001", "0.0001", "0.25"]), rng.choice(["0.05", "0.5", "99"])
     options = ["--grid", grid, "--spot-grid", rng.choice(["0.00000001", "0.00001", "0.05"])]
-    options += ["--max-vertices", rng.choice(["30", "999", "999"])]
+    options += ["--max-vertices", rng.choice(["30", "999", "999"]), "--notes", "notes.json"]
     try:
-        written = convert("out", *options, "--coarse", distance)
-        totals += check(Fraction(distance) / Fraction(grid))
-        assert convert("again", *options, "--coarse", distance) == written
-        for name, contents in convert("plain", *options).items():
-            assert name == "manifest.json" or written[name] == contents
+        run = Run(*options, "--coarse", distance)
+        steps = Fraction(distance) / Fraction(grid)
+        totals += check(run, steps)
+        assert Run(*options, "--coarse", distance).files == run.files
+        for name, contents in Run(*options).files.items():
+            assert name == "manifest.json" or run.files[name] == contents
         if seed % 3 == 0:  # Joining closes these walls' seams, and can make them branch.
-            convert("out", *options, "--coarse", distance, "--join")
-            check(Fraction(distance) / Fraction(grid))
+            check(Run(*options, "--coarse", distance, "--join"), steps)
     except Exception:
         print(f"wall {seed} failed")
         raise
@@ -215,13 +201,6 @@ print(f"{totals['coarse']} of {totals['full']} triangles were left")
 assert totals["coarse"] < 0.85 * totals["full"]
 
 # Two charts of the carved wall in NOTES.md. slow/coarse_walls.py has it at its full size.
-with open("wall.obj", "w") as file:
-    for left, y, x in itertools.product((0, 40), range(41), range(41)):
-        depth = 0.002 * math.sin((left + x) / 9) * math.sin(y / 7)
-        file.write(f"v {left + x}e-3 {y}e-3 {depth:.7f}\nvt {left + x}e-3 {y}e-3\n")
-        if x > 0 and y > 0:
-            file.write("f -43/-43 -42/-42 -1/-1 -2/-2\n")
-Path("notes.json").write_text("[]")
-convert("out", "--coarse", "0.0005")
-totals = check(5)
+write_model(carved_wall(80, 40))
+totals = check(Run("--coarse", "0.0005"), 5)
 assert totals["full"] == 6400 and totals["coarse"] <= 640

@@ -1,11 +1,8 @@
 #!/usr/bin/env python3
 """Checks that large walls which face each other never share a piece, and are still shared out well."""
-import json
 import math
-import os
-import shutil
-import subprocess
-import time
+
+from support import Run
 
 LIMIT = 65535  # A full piece of 1 mm squares is 256 mm wide.
 
@@ -19,7 +16,7 @@ def turned(point, angle):
 
 def check(name, walls, angle=0):
     """Each wall is (columns, rows, y, width of a square), in mm. Its spots have its number as u."""
-    with open("walls.obj", "w") as file:
+    with open("wall.obj", "w") as file:
         for number, (columns, rows, y, size) in enumerate(walls):
             file.write(f"vt {number} 0\n")
             for z in range(rows + 1):
@@ -31,18 +28,14 @@ def check(name, walls, angle=0):
                     high = low + columns + 1
                     file.write(f"f {low}/-1 {low + 1}/-1 {high + 1}/-1 {high}/-1\n")
 
-    shutil.rmtree("out", ignore_errors=True)
-    started = time.monotonic()
-    subprocess.run([os.environ["PROGRAM"], "walls.obj", "out"], check=True)
-    print(f"{name} took {time.monotonic() - started:.1f} s")
-    with open("out/manifest.json") as file:
-        listings = json.load(file)["pieces"]
-    for listing in listings:
-        with open(f"out/{listing['file']}") as file:
-            assert len({vertex[3] for vertex in json.load(file)["vertices"]}) == 1, (name, listing)
+    run = Run()
+    print(f"{name} took {run.seconds:.1f} s")
+    for listing in run.listings:
+        vertices = run.load(listing["file"])["vertices"]
+        assert len({vertex[3] for vertex in vertices}) == 1, (name, listing)
 
     fewest = sum(math.ceil((columns + 1) * (rows + 1) / LIMIT) for columns, rows, _, _ in walls)
-    assert len(listings) <= 1.25 * fewest, name
+    assert len(run.listings) <= 1.25 * fewest, name
 
 
 check("two bands", [(6000, 30, 0, 1), (6000, 30, 1500, 1)])

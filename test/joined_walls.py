@@ -3,43 +3,12 @@
 
 The width in cells of the carved wall may be given as an argument.
 """
-import json
-import math
-import os
 import random
-import shutil
-import subprocess
 import sys
-import time
-from collections import Counter
-from pathlib import Path
+
+from support import Run, carved_wall, write_model, write_notes
 
 SIDE = int(sys.argv[1]) if len(sys.argv) > 1 else 400
-CHART = 40  # The carved wall has a seam after this many cells, each way.
-
-
-def convert(model, *options):
-    shutil.rmtree("out", ignore_errors=True)
-    subprocess.run([os.environ["PROGRAM"], model, "out", *options], check=True, capture_output=True)
-    return {path.name: path.read_bytes() for path in Path("out").iterdir()}
-
-
-def write_model(name, faces, repeated):
-    """Writes faces of (position, spot) texts. Each corner gets new lines of the repeated kinds."""
-    numbers, counts = {}, Counter()
-    with open(name, "w") as file:
-        def number(kind, text):
-            if kind not in repeated and (kind, text) in numbers:
-                return numbers[kind, text]
-            file.write(f"{kind} {text}\n")
-            counts[kind] += 1
-            if kind not in repeated:
-                numbers[kind, text] = counts[kind]
-            return counts[kind]
-
-        for photograph, face in faces:
-            corners = " ".join(f"{number('v', p)}/{number('vt', s)}" for p, s in face)
-            file.write(f"usemtl {photograph}\nf {corners}\n")
 
 
 def tangled_faces(rng):
@@ -53,11 +22,10 @@ def tangled_faces(rng):
     return faces, sides
 
 
-def read_faces(files):
+def read_faces(run):
     """Returns each face's triangles, as three (piece, index, photograph, numbers) each."""
-    listings = json.loads(files["manifest.json"])["pieces"]
-    pieces = [json.loads(files[listing["file"]]) for listing in listings]
-    notes = json.loads(files["notes.json"])
+    pieces = [run.load(listing["file"]) for listing in run.listings]
+    notes = run.load("notes.json")
     assert sum(len(note["triangles"]) for note in notes) == sum(len(p["triangles"]) for p in pieces)
     return [
         [
@@ -76,13 +44,13 @@ def shapes(faces):
 for seed in range(100):
     rng = random.Random(seed)
     faces, sides = tangled_faces(rng)
-    write_model("wall.obj", faces, rng.choice([[], ["v"], ["vt"], ["v", "vt"]]))
-    Path("notes.json").write_text(json.dumps([{"faces": [n + 1]} for n in range(len(faces))]))
+    write_model(faces, rng.choice([[], ["v"], ["vt"], ["v", "vt"]]))
+    write_notes([{"faces": [n + 1]} for n in range(len(faces))])
     limit = rng.choice([3, 4, 20, 999])
     options = ["--notes", "notes.json", "--grid", "1", "--spot-grid", "1"]
     options += ["--max-vertices", str(limit)]
-    plain, joined = convert("wall.obj", *options), convert("wall.obj", *options, "--join")
-    assert joined["report.json"] == plain["report.json"], seed
+    plain, joined = Run(*options), Run(*options, "--join")
+    assert joined.files["report.json"] == plain.files["report.json"], seed
     assert shapes(read_faces(joined)) == shapes(read_faces(plain)), seed
 
     # Within a piece, there's one vertex for each five numbers on each side of a seam.
@@ -93,30 +61,22 @@ for seed in range(100):
     assert all(index < limit for _, index, _, _, _ in uses), seed
 
 
-def carved_faces():
-    for row in range(SIDE):
-        for column in range(SIDE):
-            square = (column, row), (column + 1, row), (column + 1, row + 1), (column, row + 1)
-            a, b, c, d = (
-                (
-                    f"{x}e-3 {y}e-3 {0.002 * math.sin(x / 9) * math.sin(y / 7):.7f}",
-                    f"{x + column // CHART}e-4 {y + row // CHART}e-4",
-                )
-                for x, y in square
-            )
-            yield "wall", [a, b, c]
-            yield "wall", [a, c, d]
+def carved_triangles():
+    for photograph, (a, b, c, d) in carved_wall(SIDE, SIDE):
+        yield photograph, [a, b, c]
+        yield photograph, [a, c, d]
 
 
 # The carved wall of NOTES.md comes out just as it would have without its repeats.
-write_model("wall.obj", carved_faces(), [])
-expected = convert("wall.obj", "--coarse", "0.0005")
-manifest = json.loads(expected.pop("manifest.json"))
+write_model(carved_triangles())
+expected = Run("--coarse", "0.0005")
+manifest = expected.load("manifest.json")
 manifest["settings"]["join"] = True
 for repeated in (["vt"], ["v", "vt"]):
-    write_model("wall.obj", carved_faces(), repeated)
-    started = time.monotonic()
-    joined = convert("wall.obj", "--coarse", "0.0005", "--join")
-    print(f"repeating {' and '.join(repeated)} took {time.monotonic() - started:.1f} s")
-    assert json.loads(joined.pop("manifest.json")) == manifest
-    assert joined == expected
+    write_model(carved_triangles(), repeated)
+    joined = Run("--coarse", "0.0005", "--join")
+    print(f"repeating {' and '.join(repeated)} took {joined.seconds:.1f} s")
+    assert joined.load("manifest.json") == manifest
+    assert joined.files.keys() == expected.files.keys()
+    for name, contents in expected.files.items():
+        assert name == "manifest.json" or joined.files[name] == contents

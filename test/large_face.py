@@ -1,10 +1,9 @@
 #!/usr/bin/env python3
 """Converts single faces of 300,000 corners in good time, and checks that the sound ones are whole."""
 import gc
-import json
 import math
-import os
-import subprocess
+
+from support import Run
 
 gc.disable()  # Nothing here has cycles, and looking for them takes much of the time.
 
@@ -33,21 +32,18 @@ tops = [(n / 100, n % 3 % 2) for n in range(HALF - 2)]  # Every third side is a 
 niches = wall_around(tops + [(x, -y / 2) for x, y in tops[-2::-1]])
 
 
-def convert(name, outline):
-    """Returns the summary that's printed."""
+def convert(outline):
     count = len(outline)
-    with open("face.obj", "w") as file:
+    with open("wall.obj", "w") as file:
         file.writelines(f"v {x:.6f} {y:.6f} 0\nvt {n}e-5 0\n" for n, (x, y) in enumerate(outline))
         file.write("f " + " ".join(f"{n}/{n}" for n in range(1, count + 1)) + "\n")
 
     # Each takes under a second, and a minute or more if the work grows with the square of the corners.
-    command = [os.environ["PROGRAM"], "face.obj", name, "--max-vertices", str(count)]
-    return subprocess.run(command, check=True, capture_output=True, text=True, timeout=30).stdout
+    return Run("--max-vertices", str(count), timeout=30)
 
 
-def triangles_in(name):
-    with open(f"{name}/piece-00000.json") as file:
-        piece = json.load(file)
+def triangles_in(run):
+    piece = run.load("piece-00000.json")
     return [[piece["vertices"][at] for at in triangle] for triangle in piece["triangles"]]
 
 
@@ -62,17 +58,18 @@ faces |= {"slit": slit, "niches": turned(niches, 0.4)}
 
 for name, outline in faces.items():
     # A position that's repeated with another spot makes a face unsound, so it's cut another way.
-    summary = convert(f"{name} repeated", outline + outline[-1:])
-    is_folded = any(doubled_area(*corners) < 0 for corners in triangles_in(f"{name} repeated"))
-    assert summary.endswith(f": 0 collapsed, 1 partly collapsed, {int(is_folded)} folded\n")
+    run = convert(outline + outline[-1:])
+    is_folded = any(doubled_area(*corners) < 0 for corners in triangles_in(run))
+    assert run.summary.endswith(f": 0 collapsed, 1 partly collapsed, {int(is_folded)} folded\n"), name
 
     count = len(outline)
-    assert convert(name, outline) == (
+    run = convert(outline)
+    assert run.summary == (
         "1 face became 299,998 triangles in 1 piece: 0 collapsed, 0 partly collapsed, 0 folded\n"
-    )
+    ), name
 
     edges = set()
-    for a, b, c in triangles_in(name):
+    for a, b, c in triangles_in(run):
         assert doubled_area(a, b, c) > 0
         edges |= {(a[3], b[3]), (b[3], c[3]), (c[3], a[3])}  # A spot's u is its corner's number.
     assert len(edges) == 3 * (count - 2)

@@ -3,13 +3,11 @@
 
 The wall's width in cells may be given as an argument.
 """
-import json
-import os
 import random
-import subprocess
 import sys
-import time
 from collections import Counter, defaultdict
+
+from support import Run, write_notes
 
 WIDTH = int(sys.argv[1]) if len(sys.argv) > 1 else 600
 HEIGHT = WIDTH // 2
@@ -71,18 +69,10 @@ with open("wall.obj", "w") as file:
 numbers = range(1, len(faces) + 1)
 notes = [{"id": n, "faces": rng.choices(numbers, k=rng.randrange(2, 200))} for n in range(500)]
 notes.append({"id": "the whole wall", "faces": list(numbers)})
-with open("notes.json", "w") as file:
-    json.dump(notes, file)
+write_notes(notes)
 
-started = time.monotonic()
-arguments = ["wall.obj", "out", "--notes", "notes.json", "--max-vertices", str(LIMIT)]
-subprocess.run([os.environ["PROGRAM"], *arguments], check=True)
-print(f"took {time.monotonic() - started:.1f} s")
-
-
-def load(name):
-    with open(f"out/{name}") as file:
-        return json.load(file)
+run = Run("--notes", "notes.json", "--max-vertices", str(LIMIT))
+print(f"took {run.seconds:.1f} s")
 
 
 def rounded(corner):
@@ -95,9 +85,9 @@ def doubled_area(points):
 
 locations = defaultdict(list)
 areas = Counter()
-listings = load("manifest.json")["pieces"]
+listings = run.listings
 for number, listing in enumerate(listings):
-    piece = load(listing["file"])
+    piece = run.load(listing["file"])
     assert listing["vertices"] == len(piece["vertices"]) <= LIMIT
     assert listing["triangles"] == len(piece["triangles"]) > 0
     assert listing["photograph"] == piece["photograph"]
@@ -116,9 +106,9 @@ for number, listing in enumerate(listings):
         areas[face] += area
 
 summaries = ["manifest.json", "notes.json", "report.json"]
-assert sorted(os.listdir("out")) == sorted([listing["file"] for listing in listings] + summaries)
+assert sorted(run.files) == sorted([listing["file"] for listing in listings] + summaries)
 
-report = load("report.json")
+report = run.load("report.json")
 assert report["collapsed"] and report["partly_collapsed"] and not report["folded"]
 surviving = {e["face"]: e["surviving"] for e in report["collapsed"] + report["partly_collapsed"]}
 for number, face in enumerate(faces, 1):
@@ -129,7 +119,7 @@ for number, face in enumerate(faces, 1):
     if len({(x, z) for x, _, z in map(rounded, face)}) == len(face):
         assert number not in surviving
 
-for note, remapped in zip(notes, load("notes.json"), strict=True):
+for note, remapped in zip(notes, run.load("notes.json"), strict=True):
     named = sorted(set(note["faces"]))
     assert remapped["note"] == note
     assert remapped["triangles"] == sorted(place for face in named for place in locations[face])
