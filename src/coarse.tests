@@ -1,6 +1,6 @@
 import random
 import ./conversion { Conversion }
-import ./documents { PieceFile, Settings }
+import ./documents { Settings }
 import ./grid { Step }
 import ./samples { read_model, wall }
 

@@ -2,7 +2,7 @@
 //
 // A piece grows outward from a seed by distance, and not along edges. Scans are full of holes,
 // loose flakes and seams, and each of those would otherwise end a piece early.
-import ./extent { Extent, Place }
+import ./extent { Extent }
 import ./nearest { Answer, Item, Tree }
 import ./piece { Builder, Piece, VertexLimit, all_sources }
 import ./reach { Reach, Shape, center_of, corners_of }
